@@ -1,0 +1,96 @@
+// A plan says who borders whom, and nothing about lengths. Its upright fences are numbered from
+// left to right and its level fences from top to bottom, and a plot names the four around it.
+
+// There is one gardener for each letter of the alphabet.
+pub const max_plots = 26
+
+pub type Owner = Int where 0 <= it < max_plots
+
+pub data Plot { key owner: Owner, left: Int, top: Int, right: Int, bottom: Int }
+
+// The garden's walls are the upright fences 0 and `columns`, and the level fences 0 and `rows`.
+pub type Plan { pub readonly columns: Int, pub readonly rows: Int, pub readonly plots: List<Plot> }
+  claim 1 <= @plots.size <= max_plots and @columns >= 1 and @rows >= 1
+  claim every plot in @plots { plot.is_within(@columns, @rows) }
+  // No ground is left over, and none belongs to two plots.
+  claim every y in 0..@rows {
+    every x in 0..@columns { @plots.count(plot => plot.covers(x, y)) == 1 }
+  }
+
+pub fn Plot.is_within(self, columns: Int, rows: Int) -> Bool {
+  0 <= @left < @right <= columns and 0 <= @top < @bottom <= rows
+}
+
+// Whether the plot has the ground just right of upright fence x and just below level fence y.
+pub fn Plot.covers(self, x: Int, y: Int) -> Bool { @left <= x < @right and @top <= y < @bottom }
+
+// Swaps across with down, so that a rule written for upright fences serves level ones too.
+pub fn Plot.transposed(self) -> Plot {
+  Plot { owner: @owner, left: @top, top: @left, right: @bottom, bottom: @right }
+}
+
+// The garden before anyone has put up a fence.
+pub fn Plan.undivided() -> Plan {
+  Plan.of([Plot { owner: 0, left: 0, top: 0, right: 1, bottom: 1 }])
+    else panic("one plot is a plan")
+}
+
+// Makes a plan from plots drawn at any scale, of which only the order of the fences is kept. It's
+// none unless they fill a rectangle, have different owners, and no two fences cross or line up.
+pub fn Plan.of(drawn: [Plot]) -> Plan? {
+  if not (1 <= drawn.size <= max_plots) { return none }
+  if Set.of(drawn.map(plot => plot.owner)).size != drawn.size { return none }
+
+  uprights = in_order(drawn.map(plot => plot.left) + drawn.map(plot => plot.right))
+  levels = in_order(drawn.map(plot => plot.top) + drawn.map(plot => plot.bottom))
+  (columns, rows) = (uprights.size - 1, levels.size - 1)
+  plots = drawn.map(plot => renumbered(plot, uprights, levels))
+
+  // Each fence adds one plot. Any more means that fences cross, or that two share a number.
+  if columns < 1 or rows < 1 or plots.size != columns + rows - 1 { return none }
+  if not fills(plots, columns, rows) { return none }
+  Plan { columns, rows, plots }
+}
+
+pub fn Plan.plot_of(self, owner: Owner) -> Plot? { @plots.first_where(plot => plot.owner == owner) }
+
+// Sorts the positions, and drops any that are repeated.
+fn in_order(positions: [Int]) -> List<Int> {
+  var distinct = List<Int>()
+  for position in positions.sorted() {
+    if distinct.last() != position { distinct.push(position) }
+  }
+
+  distinct
+}
+
+fn renumbered(plot: Plot, uprights: [Int], levels: [Int]) -> Plot {
+  Plot {
+    owner: plot.owner,
+    left: uprights.partition_point(x => x < plot.left),
+    top: levels.partition_point(y => y < plot.top),
+    right: uprights.partition_point(x => x < plot.right),
+    bottom: levels.partition_point(y => y < plot.bottom),
+  }
+}
+
+fn fills(plots: [Plot], columns: Int, rows: Int) -> Bool {
+  claim if result {
+    every plot in plots { plot.is_within(columns, rows) }
+  }
+
+  claim if result {
+    every y in 0..rows {
+      every x in 0..columns { plots.count(plot => plot.covers(x, y)) == 1 }
+    }
+  }
+
+  if not plots.all(plot => plot.is_within(columns, rows)) { return false }
+  for y in 0..rows {
+    for x in 0..columns {
+      if plots.count(plot => plot.covers(x, y)) != 1 { return false }
+    }
+  }
+
+  true
+}
