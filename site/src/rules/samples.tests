@@ -55,3 +55,6 @@ fn after(plan: Plan, step: Step) -> Plan? {
     }
   }
 }
+
+// Moroń's rectangle of 1925, which is 33 by 32.
+pub fn nine_squares() -> Plan { drawn(["AABBB", "AACCD", "EFCCD", "EGGHD", "EGGII"]) }

@@ -1,0 +1,51 @@
+import ./edits
+import ./plan { max_plots }
+import ./samples { Step, drawn, nine_squares, pinwheel, played, stirred }
+
+fn measures(plan: Plan) -> (Int, Int, List<Int>) {
+  solved = survey(plan)
+  (solved.width, solved.height, solved.squares.map(square => square.side))
+}
+
+expect measures(Plan.undivided()) == (1, 1, [1])
+expect measures(drawn(["ABC"])) == (3, 1, [1, 1, 1])
+expect measures(drawn(["AB", "CB"])) == (3, 2, [1, 2, 1])
+expect measures(pinwheel()) == (2, 2, [1, 1, 1, 1, 0])
+expect measures(nine_squares()) == (33, 32, [18, 15, 7, 8, 14, 4, 10, 1, 9])
+
+test "each square is put where its fences are" {
+  corners = survey(nine_squares()).squares.map(square => (square.x, square.y))
+  expect corners
+    == [(0, 0), (18, 0), (18, 15), (25, 15), (0, 18), (14, 18), (14, 22), (24, 22), (24, 23)]
+}
+
+test "a plot whose fences pass each other is still a square" {
+  // This is a pinwheel with a second plot stacked in one arm, which pulls the middle inside out.
+  plan = drawn(["AAB", "FFB", "DEB", "DCC"])
+  solved = survey(plan)
+  expect plan.plots.filter(plot => solved.is_inside_out(plot)).map(plot => plot.owner) == [4]
+  expect measures(plan) == (11, 13, [4, 7, 6, 5, 1, 4])
+}
+
+fn check_survey(plan: Plan) {
+  solved = survey(plan)
+  for i, plot in plan.plots {
+    square = solved.squares[i]
+    expect (solved.uprights[plot.right] - solved.uprights[plot.left]).abs() == square.side
+    expect square.is_inside(solved.width, solved.height)
+    expect solved.squares[..i].all(other => square.is_clear_of(other))
+  }
+
+  expect solved.squares.sum(square => square.side * square.side) == solved.width * solved.height
+  expect common_factor(solved.squares.map(square => square.side)) == 1
+
+  // Solving the plan on its side takes different equations, and has to give the same lengths.
+  turned = Plan.of(plan.plots.map(plot => plot.transposed())) else panic("it's still a plan")
+  expect measures(turned) == (solved.height, solved.width, measures(plan).2)
+}
+
+test "whatever the player does, the squares fill the garden" (steps: List<Step>) {
+  check_survey(played(steps))
+}
+
+test "plans of every size can be solved" { check_survey(stirred(each(0..8), each(1..=max_plots))) }
