@@ -1,4 +1,5 @@
 // Works out where a plan's fences have to stand for every plot to be square.
+import ./areas
 import ./equations { common_factor }
 import ./plan { Plan, Plot }
 import ./square { Square }
@@ -13,12 +14,35 @@ pub type Survey {
   pub readonly height: Int,
   pub readonly squares: List<Square>,
 }
+  // The plots' areas add up to the garden's.
+  claim @squares.sum(square => square.side * square.side) == @width * @height
+  // Each plot of the plan has a square of its own, and both ways across it are that square's side.
+  claim @squares.size == @plan.plots.size
+  claim every i, plot in @plan.plots {
+    @squares[i].owner == plot.owner
+      and @squares[i].side == areas.gap(@uprights, plot.left, plot.right).abs()
+      and @squares[i].side == areas.gap(@levels, plot.top, plot.bottom).abs()
+  }
+  // No smaller whole numbers would fit.
+  claim every divisor: Int {
+    if divisor > 1 {
+      any square in @squares { square.side % divisor != 0 }
+    }
+  }
 
+// The solver's own steps aren't proved, so its answer is checked before anyone sees it.
 pub fn survey(plan: Plan) -> Survey {
+  claim result.plan == plan
+
   levels = place_levels(plan)
   uprights = place_uprights(plan, levels)
-  (width, height) = (uprights[plan.columns], levels[plan.rows])
+  (width, height) = (span(uprights, 0, plan.columns), span(levels, 0, plan.rows))
   squares = plan.plots.map(plot => square_of(plot, uprights, levels))
+
+  if not plan.plots.all(plot => is_square(plot, uprights, levels)) { panic("a plot isn't square") }
+  if common_factor(squares.map(square => square.side)) != 1 { panic("the sides could be smaller") }
+
+  proof areas.areas_add_up(plan, uprights, levels)
   Survey { plan, uprights, levels, width, height, squares }
 }
 
@@ -50,7 +74,7 @@ fn place_levels(plan: Plan) -> List<Int> {
 fn place_uprights(plan: Plan, levels: [Int]) -> List<Int> {
   var uprights = List.filled(plan.columns + 1, 0)
   for plot in plan.plots.sorted_by(plot => plot.left) {
-    uprights[plot.right] = uprights[plot.left] + levels[plot.bottom] - levels[plot.top]
+    uprights[plot.right] = uprights[plot.left] + span(levels, plot.top, plot.bottom)
   }
 
   uprights
@@ -61,6 +85,12 @@ fn square_of(plot: Plot, uprights: [Int], levels: [Int]) -> Square {
     owner: plot.owner,
     x: min(uprights[plot.left], uprights[plot.right]),
     y: min(levels[plot.top], levels[plot.bottom]),
-    side: (levels[plot.bottom] - levels[plot.top]).abs(),
+    side: span(levels, plot.top, plot.bottom).abs(),
   }
 }
+
+fn is_square(plot: Plot, uprights: [Int], levels: [Int]) -> Bool {
+  span(uprights, plot.left, plot.right) == span(levels, plot.top, plot.bottom)
+}
+
+fn span(fences: [Int], from: Int, to: Int) -> Int { fences[to] - fences[from] }
