@@ -1,0 +1,17 @@
+import ./plan { max_plots }
+import ./samples { drawn, stirred }
+
+expect write(drawn(["AB", "CB"])) == "A0011B1022C0112"
+
+test "a plan reads back as it was written" {
+  plan = stirred(each(0..3), each(1, 2, 9, 21, max_plots))
+  expect read(write(plan)) == plan
+}
+
+test "a code that's cut short or garbled isn't a plan" {
+  expect read(each("", "A001", "A0011B1022", "a0011", "A00!1", "A0011A1021", "é0011")) is none
+}
+
+test "any text at all can be offered" (code: Text) {
+  if read(code) is some(plan) { expect plan.plots.size * 5 == code.size }
+}
