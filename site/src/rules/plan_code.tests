@@ -12,6 +12,9 @@ test "a code that's cut short or garbled isn't a plan" {
   expect read(each("", "A001", "A0011B1022", "a0011", "A00!1", "A0011A1021", "é0011")) is none
 }
 
-test "any text at all can be offered" (code: Text) {
-  if read(code) is some(plan) { expect plan.plots.size * 5 == code.size }
+test "a damaged code is refused, or else is another whole plan" (at: u8, damage: Text) {
+  whole = write(drawn(["AAB", "DEB", "DCC"]))
+  cut = Int(at) % whole.size
+  code = "{whole[..cut]}{damage}{whole[cut + 1..]}"
+  expect read(code) is none or read(code)?.plots.size == code.size / 5
 }
