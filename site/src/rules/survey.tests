@@ -1,4 +1,3 @@
-import ./edits
 import ./plan { max_plots }
 import ./samples { Step, drawn, nine_squares, pinwheel, played, stirred }
 

@@ -1,0 +1,12 @@
+.garden { display: block; width: 100%; max-height: var(--board-height) }
+.walls { fill: var(--soil); stroke: var(--fence); stroke-width: 10; stroke-linejoin: round }
+
+.tie, .vanished { pointer-events: none }
+.tie rect { fill: #d0342c1f; stroke: #fff; stroke-width: 5 }
+.tie .stripes { fill: none; stroke: #d0342c; stroke-dasharray: 9 4 }
+
+.vanished circle { fill: #d0342c; stroke: #fff; stroke-width: 2.5 }
+.vanished text { fill: #fff; font-size: 14px; font-weight: 700; text-anchor: middle }
+
+.tape path { fill: none; stroke: var(--muted-foreground) }
+.tape text { fill: var(--foreground); font: 700 16px var(--font-heading); text-anchor: middle }

@@ -1,0 +1,70 @@
+// The garden that the plan makes, drawn to scale.
+import ../rules/gardeners
+import ../rules/layout { Box, Patch }
+import ../rules/minutes
+import ../workbench
+import ./crops { Bed }
+
+const frame = Box { x: 22.0, y: 40.0, width: 570.0, height: 420.0 }
+
+pub view Garden() {
+  live solved = workbench.solved
+  live shown = layout.fitted(@solved.width, @solved.height, @solved.squares, frame)
+  live walls = @shown.walls
+
+  <svg
+    class="garden"
+    viewBox="0 0 640 480"
+    role="img"
+    aria-label="The garden, which is {minutes.size(@solved.width, @solved.height)}"
+  >
+    <rect class="walls" x={@walls.x} y={@walls.y} width={@walls.width} height={@walls.height}/>
+    for patch in @shown.patches {
+      square = @solved.squares.first_where(found => found.owner == patch.owner) else continue
+      <Bed patch={patch} side={square.side}/>
+    }
+    for patch in @shown.patches {
+      if workbench.verdict.tied.any(square => square.owner == patch.owner) {
+        <TieMark box={patch.box}/>
+      }
+    }
+    for patch in @shown.patches {
+      if workbench.verdict.vanished.any(square => square.owner == patch.owner) {
+        <VanishedMark patch={patch}/>
+      }
+    }
+    <Tape x={@walls.x} y={@walls.y - 22.0} angle={0} length={@walls.width} reading={@solved.width}/>
+    <Tape
+      x={@walls.right() + 22.0}
+      y={@walls.y}
+      angle={90}
+      length={@walls.height}
+      reading={@solved.height}
+    />
+  </svg>
+}
+
+// The committee's red tape, round a plot that's the same size as another.
+view TieMark(box: Box) {
+  <g class="tie" transform="translate({box.x} {box.y})">
+    <rect width={box.width} height={box.height}/>
+    <rect class="stripes" width={box.width} height={box.height}/>
+  </g>
+}
+
+view VanishedMark(patch: Patch) {
+  (x, y) = patch.box.middle()
+
+  <g class="vanished" transform="translate({x} {y})">
+    <circle r="12"/>
+    <text y="5">{gardeners.initial(patch.owner)}</text>
+  </g>
+}
+
+// A measurement along one wall.
+view Tape(x: F64, y: F64, angle: Int, length: F64, reading: Int) {
+  <g class="tape" transform="translate({x} {y}) rotate({angle})">
+    <path d="M0-5v10M0 0H{length}m0-5v10"/>
+    <text x={length / 2.0} y="-5">{reading.with_commas()}</text>
+  </g>
+}

@@ -1,0 +1,47 @@
+// What the committee makes of the plan, and the sum that shows no ground was lost.
+import ../rules/gardeners
+import ../rules/minutes
+import ../workbench
+
+pub view Ruling() {
+  live outcome = workbench.verdict.outcome
+
+  <div class="ruling {@outcome.name}" role="status">
+    <strong class="stamp" key={@outcome}>
+      match @outcome {
+        :undivided => "Pending"
+        :refused => "Refused"
+        :approved => "Approved"
+      }
+    </strong>
+    match @outcome {
+      :undivided => <p>"One plot is no way to share a garden. Split it."</p>
+      :approved => <p>"All {workbench.plan.plots.size} plots are square, and no two are alike."</p>
+      :refused => {
+        <ul class="objections">
+          for objection in minutes.objections(workbench.verdict) { <li>{objection}</li> }
+        </ul>
+      }
+    }
+  </div>
+}
+
+pub view Areas() {
+  live solved = workbench.solved
+  live squares = @solved.squares.sorted_by(square => -square.side)
+
+  <section class="areas" aria-label="The plots’ areas">
+    for i, square in @squares {
+      if i > 0 { <span class="sign">"+"</span> }
+      <span class="term" style.border-color={gardeners.crop(square.owner).color}>
+        <b>"{square.side.with_commas()}²"</b>
+        <small>{gardeners.name(square.owner)}</small>
+      </span>
+    }
+    <span class="sign">"="</span>
+    <span class="term total">
+      <b>{@squares.sum(square => square.side * square.side).with_commas()}</b>
+      <small>{minutes.size(@solved.width, @solved.height)}</small>
+    </span>
+  </section>
+}
