@@ -16,6 +16,9 @@ pub type Junction {
   pub readonly second: Plot,
 }
 
+// A piece of fence, at twice the plan's size.
+pub data Stretch { x1: Int, y1: Int, x2: Int, y2: Int }
+
 pub fn junctions(plan: Plan) -> List<Junction> {
   var found = List<Junction>()
   for first in plan.plots {
@@ -37,9 +40,18 @@ pub fn junctions(plan: Plan) -> List<Junction> {
   found
 }
 
+// Whether it's at the top of an upright fence, or at the left of a level one.
+pub fn Junction.is_at_start(self) -> Bool { (@x, @y) == (@second.left, @second.top) }
+
+// The piece of fence between the junction's plots, before a flip and after it.
+pub fn Junction.swing(self) -> (Stretch, Stretch) {
+  (first, second) = @recut()
+  (fence_between(doubled(@first), doubled(@second)), fence_between(first, second))
+}
+
 // A junction's two plots make an L or a rectangle, and a flip cuts that shape the other way. This
 // gives the two plots after the flip, at twice the plan's size.
-pub fn Junction.recut(self) -> (Plot, Plot) {
+fn Junction.recut(self) -> (Plot, Plot) {
   (first, second) = (facing(doubled(@first), @run), facing(doubled(@second), @run))
   (new_first, new_second) = recut_side_by_side(first, second)
   (facing(new_first, @run), facing(new_second, @run))
@@ -119,6 +131,15 @@ fn halves(plot: Plot, far_owner: Owner, run: Run) -> (Plot, Plot) {
   near = Plot { ..whole, right: middle }
   far = Plot { ..whole, owner: far_owner, left: middle }
   (facing(near, run), facing(far, run))
+}
+
+fn fence_between(a: Plot, b: Plot) -> Stretch {
+  Stretch {
+    x1: max(a.left, b.left),
+    y1: max(a.top, b.top),
+    x2: min(a.right, b.right),
+    y2: min(a.bottom, b.bottom),
+  }
 }
 
 fn newcomer(plan: Plan) -> Owner? {

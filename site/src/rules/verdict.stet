@@ -1,4 +1,5 @@
 // The committee's rule: no plot may vanish, and no two may be the same size.
+import ./plan { Owner }
 import ./square { Square }
 
 // A garden that's still in one piece hasn't been shared out, so there's nothing to approve yet.
@@ -35,6 +36,11 @@ pub fn judge(squares: [Square]) -> Verdict {
   }
 
   Verdict { outcome, vanished, tied }
+}
+
+// Whether this gardener is one of the offenders.
+pub fn Verdict.names(self, owner: Owner) -> Bool {
+  @vanished.any(square => square.owner == owner) or @tied.any(square => square.owner == owner)
 }
 
 // The tied plots in groups of one size, with the largest first.

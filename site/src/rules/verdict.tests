@@ -1,5 +1,3 @@
-import ./plan { Owner }
-
 fn judged(sides: [Int]) -> Verdict {
   judge(List.filled_by(sides.size, i => Square { owner: Owner(i), x: 0, y: 0, side: sides[i] }))
 }

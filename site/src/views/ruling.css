@@ -3,6 +3,7 @@
 .approved { --ink: var(--green-ink) }
 .ruling p, .objections { margin: 0; padding: 0; list-style: none }
 .objections li { display: inline; margin-inline-end: 0.4em }
+.note { color: var(--muted-foreground) }
 
 .stamp {
   flex: none;

@@ -14,15 +14,22 @@ pub view Ruling() {
         :approved => "Approved"
       }
     </strong>
-    match @outcome {
-      :undivided => <p>"One plot is no way to share a garden. Split it."</p>
-      :approved => <p>"All {workbench.plan.plots.size} plots are square, and no two are alike."</p>
-      :refused => {
-        <ul class="objections">
-          for objection in minutes.objections(workbench.verdict) { <li>{objection}</li> }
-        </ul>
+    <div>
+      match @outcome {
+        :undivided => <p>"One plot is no way to share a garden. Split it."</p>
+        :approved => <p>
+          "All {workbench.plan.plots.size} plots are square, and no two are alike."
+        </p>
+        :refused => {
+          <ul class="objections">
+            for objection in minutes.objections(workbench.verdict) { <li>{objection}</li> }
+          </ul>
+        }
       }
-    }
+      if minutes.inside_out_note(workbench.solved) is some(note) {
+        <small class="note">{note}</small>
+      }
+    </div>
   </div>
 }
 

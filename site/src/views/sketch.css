@@ -1,0 +1,76 @@
+.paper {
+  --rule: light-dark(#dbe6ee, #33383a);
+  --pencil: light-dark(#4a5160, #c3c7cf);
+  --move: 0.3s ease;
+
+  flex: none;
+  height: var(--board-height);
+  padding: 1.1rem;
+  border-radius: 8px;
+  background:
+    linear-gradient(var(--rule) 1px, transparent 1px) center / 16px 16px,
+    linear-gradient(90deg, var(--rule) 1px, transparent 1px) center / 16px 16px;
+}
+
+.sketch { position: relative; height: 100%; outline: none; user-select: none; touch-action: manipulation }
+
+.rough {
+  position: absolute;
+  display: flex;
+  flex-direction: column;
+  align-items: center;
+  justify-content: center;
+  container-type: size;
+  padding: 0;
+  border-radius: 0;
+  background: color-mix(in srgb, var(--crop) 30%, transparent);
+  box-shadow: 0 0 0 1px var(--pencil), inset 0 0 0 1px var(--pencil);
+  line-height: 1.15;
+  transition: left var(--move), top var(--move), width var(--move), height var(--move);
+}
+
+.rough span { font: italic min(1.1rem, 150cqw / var(--letters), 48cqh) / 1.1 var(--font-heading) }
+.rough b { font-size: min(0.95rem, 140cqw / var(--letters), 38cqh); font-weight: 600 }
+
+.rough.offender {
+  background-image: repeating-linear-gradient(135deg, #d0342c2e 0 3px, transparent 3px 9px);
+  color: var(--red-ink);
+}
+
+/* The button is larger than the post that's drawn in it, to be easy to hit. */
+.post {
+  position: absolute;
+  z-index: 3;
+  display: grid;
+  place-items: center;
+  width: 30px;
+  height: 30px;
+  min-height: 0;
+  padding: 0;
+  border-radius: 50%;
+  background: none;
+  translate: -50% -50%;
+  cursor: pointer;
+  transition: left var(--move), top var(--move);
+}
+
+.post::before {
+  content: "";
+  width: 16px;
+  height: 16px;
+  border: 2.5px solid var(--pencil);
+  border-radius: 50%;
+  background: var(--paper);
+  transition: scale 0.15s;
+}
+
+.swing { display: none; position: absolute; z-index: 2; width: 100%; height: 100%; overflow: visible; pointer-events: none }
+.before { stroke: var(--red-ink); stroke-width: 5 }
+.after { stroke: var(--green-ink); stroke-width: 5; stroke-linecap: round; stroke-dasharray: 5 9 }
+
+.post:focus-visible + .swing { display: block }
+
+@media (hover: hover) {
+  .post:hover::before { background: var(--red-ink); scale: 1.25 }
+  .post:hover + .swing { display: block }
+}

@@ -1,0 +1,60 @@
+import test_tabs { css, open_tab }
+import ../steps { first_cure, garden_size, sides, stamp }
+
+with test_tabs
+
+test "one flip gets the opening plan approved" {
+  tab = open_tab("/")
+  expect tab.texts(css(".offender span")) == ["Dev", "Edith"]
+  tab.click(first_cure)
+  expect (stamp(tab), garden_size(tab)) == ("Approved", "65 × 47")
+  expect sides(tab) == "23 17 25 3 22 6 11 24 5 19"
+  expect tab.count(css(".offender")) == 0 and tab.count(css(".tie")) == 0
+}
+
+test "a plot that vanishes is named, and marked where it was" {
+  tab = open_tab("/")
+  tab.click("Flip the junction above Hugo and Ines")
+  expect (stamp(tab), garden_size(tab)) == ("Refused", "10 × 11")
+  expect tab.texts(css(".objections li")) == [
+    "Femi’s plot has vanished.",
+    "Hugo and Jun both have 5 × 5.",
+    "Ada, Bram, Greta and Ines all have 3 × 3.",
+    "Dev and Edith both have 2 × 2.",
+  ]
+  expect tab.texts(css(".vanished text")) == ["F"]
+  expect tab.count(css(".offender")) == 9
+}
+
+test "the page says when fences have slid past each other" {
+  tab = open_tab("/")
+  expect tab.count(css(".note")) == 0
+  tab.click("Flip the junction left of Ada and Hugo")
+  expect tab.texts(css(".note")) == ["Fences slid past each other, so Ines got new neighbors."]
+}
+
+test "a flipped post keeps the focus, and flips back" {
+  tab = open_tab("/")
+  tab.press_in(first_cure, "enter")
+  expect garden_size(tab) == "65 × 47"
+  tab.press("enter")
+  expect garden_size(tab) == "101 × 94"
+}
+
+test "a flip can be undone and redone" {
+  tab = open_tab("/")
+  expect tab.is_disabled("Undo") and tab.is_disabled("Redo")
+  tab.click(first_cure)
+  tab.click("Undo")
+  expect garden_size(tab) == "101 × 94"
+  tab.click("Redo")
+  expect garden_size(tab) == "65 × 47"
+}
+
+test "a post is drawn at its junction, and shows the fence that it would move" {
+  tab = open_tab("/")
+  post = `[aria-label="Flip the junction above Ada and Bram"]`
+  expect tab.attribute(css("{post} + .swing .before"), "y2") == "40%"
+  expect tab.attribute(css("{post} + .swing .after"), "x1") == "0%"
+  expect tab.attribute(css("{post} + .swing .after"), "y1") == "40%"
+}
