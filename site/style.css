@@ -12,6 +12,7 @@
   --edge: light-dark(#d9cfb6, #3d3e32);
   --soil: #8a6b4a;
   --fence: #5b4127;
+  --chosen: light-dark(#2f6fc0, #8db7ff);
   --red-ink: light-dark(#b92b23, #ff958a);
   --green-ink: light-dark(#28692b, #9bd88f);
 
@@ -22,6 +23,7 @@
 html, body { background: var(--desk) }
 h1, h2, h3 { font-family: var(--font-heading); font-weight: 700; letter-spacing: normal }
 
+.screen { display: grid; grid-template-columns: minmax(0, 1fr); gap: 1rem; outline: none }
 .lede { margin: 0; font-size: 1.05rem }
 
 /* Each screen's work is laid out on boards, side by side where there's room. */

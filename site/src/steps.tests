@@ -11,3 +11,5 @@ pub fn stamp(tab: BrowserTab) -> Text { tab.texts(css(".stamp")).join("") }
 
 // The sides as the sketch shows them, in the order that the plots were made.
 pub fn sides(tab: BrowserTab) -> Text { tab.texts(css(".rough b")).join(" ") }
+
+pub fn choose(tab: BrowserTab, name: Str) { tab.click(css(`.rough[aria-label^="` + name + `"]`)) }

@@ -1,7 +1,9 @@
 // The plan that the player is working on.
 import extra/undo
-import ./rules/edits { Junction }
-import ./rules/plan { Plan }
+import widgets/toasts
+import ./rules/edits { Junction, Run }
+import ./rules/gardeners
+import ./rules/plan { Owner, Plan, max_plots }
 import ./rules/plan_code
 import ./rules/survey { survey }
 import ./rules/verdict { judge }
@@ -11,7 +13,10 @@ const opening_code = "A0013B1042C4061D4154E5164F1233G3244H0325I2334J2465"
 
 pub var plan = plan_code.read(opening_code) else panic("the opening plan can't be read")
 pub var history = undo.History<Plan>.new()
+var last_chosen: Owner = 0
 
+// Some plot is always chosen, even after the last choice has been removed or undone.
+pub live chosen = @plan.plot_of(@last_chosen)?.owner else @plan.plots[0].owner
 pub live junctions = edits.junctions(@plan)
 pub live solved = survey(@plan)
 pub live verdict = judge(@solved.squares)
@@ -20,6 +25,26 @@ pub fn flip(junction: Junction) {
   // A second click can arrive before the first one has been drawn.
   if @junctions.has(junction) { change_to(edits.flip(@plan, junction)) }
 }
+
+pub fn choose(owner: Owner) { @last_chosen = owner }
+
+pub fn split(run: Run) {
+  match edits.split(@plan, @chosen, run) {
+    some(next) => change_to(next)
+    none => toasts.show("All {max_plots} gardeners have a plot already.")
+  }
+}
+
+pub fn remove() {
+  match edits.remove(@plan, @chosen) {
+    some(next) => change_to(next)
+    none if @plan.plots.size == 1 => toasts.show("The last plot has to stay.")
+    none =>
+      toasts.show("{gardeners.name(@chosen)}’s plot is hemmed in. Flip one of its corners first.")
+  }
+}
+
+pub fn start_afresh() { change_to(Plan.undivided()) }
 
 pub fn go_back() { @history.undo(edit @plan) }
 

@@ -1,4 +1,6 @@
 // What every screen has round it.
+import widgets/toasts
+import widgets/tooltips
 import ./crops { CropPatterns }
 
 pub view Frame(children: view()) {
@@ -8,5 +10,7 @@ pub view Frame(children: view()) {
       <h1>"Every Plot a Square"</h1>
     </header>
     <main>children()</main>
+    <toasts.ToastList/>
+    <tooltips.Tooltips/>
   </div>
 }

@@ -21,8 +21,12 @@
   align-items: center;
   justify-content: center;
   container-type: size;
+  gap: 0;
+  min-height: 0;
   padding: 0;
   border-radius: 0;
+  outline-offset: -7px;
+  cursor: pointer;
   background: color-mix(in srgb, var(--crop) 30%, transparent);
   box-shadow: 0 0 0 1px var(--pencil), inset 0 0 0 1px var(--pencil);
   line-height: 1.15;
@@ -31,6 +35,11 @@
 
 .rough span { font: italic min(1.1rem, 150cqw / var(--letters), 48cqh) / 1.1 var(--font-heading) }
 .rough b { font-size: min(0.95rem, 140cqw / var(--letters), 38cqh); font-weight: 600 }
+
+.rough[aria-pressed="true"] {
+  background-color: color-mix(in srgb, var(--crop) 55%, transparent);
+  box-shadow: 0 0 0 1px var(--pencil), inset 0 0 0 1px var(--pencil), inset 0 0 0 5px var(--chosen);
+}
 
 .rough.offender {
   background-image: repeating-linear-gradient(135deg, #d0342c2e 0 3px, transparent 3px 9px);

@@ -22,8 +22,11 @@ view RoughPlot(plot: Plot, side: Int) {
   name = if is_narrow { gardeners.initial(plot.owner) } else { gardeners.name(plot.owner) }
   number = side.with_commas()
 
-  <div
-    class="rough"
+  <button
+    class="plain rough"
+    aria-label="{gardeners.name(plot.owner)}’s plot, with sides of {number}"
+    aria-pressed={workbench.chosen == plot.owner}
+    on.click={workbench.choose(plot.owner)}
     class.offender={workbench.verdict.names(plot.owner)}
     style.left="{across(plot.left)}%"
     style.top="{down(plot.top)}%"
@@ -33,7 +36,7 @@ view RoughPlot(plot: Plot, side: Int) {
   >
     <span style.--letters={name.size}>{name}</span>
     <b style.--letters={number.size}>{number}</b>
-  </div>
+  </button>
 }
 
 // A junction's button, and a picture of its flip that shows while it's pointed at.
