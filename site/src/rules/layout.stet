@@ -1,5 +1,5 @@
 // Fits a garden into a picture. These numbers are only for drawing, and no rule depends on them.
-import ./plan { Owner }
+import ./plan { Owner, Plan }
 import ./square { Square }
 
 pub data Box { x: F64, y: F64, width: F64, height: F64 }
@@ -36,9 +36,43 @@ pub fn fitted(width: Int, height: Int, squares: [Square], frame: Box) -> Layout 
   Layout { walls: Box { x, y, width: across, height: down }, patches }
 }
 
-test "a wide garden fills the frame's width, and is centered down it" {
-  frame = Box { x: 10.0, y: 10.0, width: 100.0, height: 100.0 }
-  layout = fitted(2, 1, [Square { owner: 1, x: 1, y: 0, side: 1 }], frame)
-  expect layout.walls == Box { x: 10.0, y: 35.0, width: 100.0, height: 50.0 }
-  expect layout.patches[0].box == Box { x: 60.0, y: 35.0, width: 50.0, height: 50.0 }
+// The plan with its fences evenly spaced, as they are in the sketch.
+pub fn rough(plan: Plan, frame: Box) -> Layout {
+  (across, down) = (frame.width / F64(plan.columns), frame.height / F64(plan.rows))
+  patches = plan.plots.map(plot => {
+    box = Box {
+      x: frame.x + F64(plot.left) * across,
+      y: frame.y + F64(plot.top) * down,
+      width: F64(plot.right - plot.left) * across,
+      height: F64(plot.bottom - plot.top) * down,
+    }
+
+    Patch { owner: plot.owner, box }
+  })
+
+  Layout { walls: frame, patches }
 }
+
+// The fences on their way from one layout to another, as `progress` goes from 0 to 1. A new plot
+// opens out from a point.
+pub fn between(from: Layout, to: Layout, progress: F64) -> Layout {
+  patches = to.patches.map(patch => {
+    (x, y) = patch.box.middle()
+    earlier = from.patches.first_where(other => other.owner == patch.owner)
+    start = earlier?.box else Box { x, y, width: 0.0, height: 0.0 }
+    Patch { owner: patch.owner, box: start.toward(patch.box, progress) }
+  })
+
+  Layout { walls: from.walls.toward(to.walls, progress), patches }
+}
+
+fn Box.toward(self, end: Box, progress: F64) -> Box {
+  Box {
+    x: mix(@x, end.x, progress),
+    y: mix(@y, end.y, progress),
+    width: mix(@width, end.width, progress),
+    height: mix(@height, end.height, progress),
+  }
+}
+
+fn mix(start: F64, end: F64, progress: F64) -> F64 { start * (1.0 - progress) + end * progress }

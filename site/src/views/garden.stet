@@ -6,11 +6,28 @@ import ../workbench
 import ./crops { Bed }
 
 const frame = Box { x: 22.0, y: 40.0, width: 570.0, height: 420.0 }
+const slide_ms = 750.0
 
 pub view Garden() {
   live solved = workbench.solved
-  live shown = layout.fitted(@solved.width, @solved.height, @solved.squares, frame)
+  live goal = layout.fitted(@solved.width, @solved.height, @solved.squares, frame)
+  var shown = layout.rough(workbench.plan, frame)
   live walls = @shown.walls
+
+  // An edit in the middle of a slide sets off again from wherever the fences have got to.
+  task slide_fences {
+    restart on @goal
+
+    from = copy @shown
+    started = await Window.next_frame()
+    var progress = if Window.matches_media("(prefers-reduced-motion: reduce)") { 1.0 } else { 0.0 }
+    while progress < 1.0 {
+      @shown = layout.between(from, @goal, eased(progress))
+      progress = ((await Window.next_frame()) - started) / slide_ms
+    }
+
+    @shown = @goal
+  }
 
   <svg
     class="garden"
@@ -68,3 +85,6 @@ view Tape(x: F64, y: F64, angle: Int, length: F64, reading: Int) {
     <text x={length / 2.0} y="-5">{reading.with_commas()}</text>
   </g>
 }
+
+// Starts and stops gently.
+fn eased(progress: F64) -> F64 { progress * progress * (3.0 - 2.0 * progress) }
