@@ -30,6 +30,9 @@ pub type Survey {
     }
   }
 
+// What makes two gardens the same one, however they're turned and whoever has which plot.
+pub data Signature { longer_wall: Int, sides: List<Int> }
+
 // The solver's own steps aren't proved, so its answer is checked before anyone sees it.
 pub fn survey(plan: Plan) -> Survey {
   claim result.plan == plan
@@ -44,6 +47,13 @@ pub fn survey(plan: Plan) -> Survey {
 
   proof areas.areas_add_up(plan, uprights, levels)
   Survey { plan, uprights, levels, width, height, squares }
+}
+
+pub fn Survey.signature(self) -> Signature {
+  Signature {
+    longer_wall: max(@width, @height),
+    sides: @squares.map(square => square.side).sorted(),
+  }
 }
 
 // Whether the plot's fences had to slide past each other. It's still a true square, and the

@@ -1,0 +1,36 @@
+import ./samples { nine_squares, pinwheel, stirred }
+
+// Runs a search to its end, and makes the flips that it finds.
+fn followed(start: Plan, known: [Signature]) -> Survey? {
+  var search = Search(start, known)
+  loop {
+    match search.step() {
+      :searching => continue
+      :stumped => return none
+      :found(route) => {
+        var plan = start
+        for junction in route {
+          expect edits.junctions(plan).has(junction)
+          plan = edits.flip(plan, junction)
+        }
+
+        return survey(plan)
+      }
+    }
+  }
+}
+
+test "following the hints leads to approval" {
+  end = followed(stirred(each(0..3), each(9, 10, 13, 20, 26)), []) else panic("no route was found")
+  expect judge(end.squares).outcome == :approved
+}
+
+test "gardens that are already known are passed over" {
+  first = survey(nine_squares()).signature()
+  second = followed(nine_squares(), [first])?.signature() else panic("no route was found")
+  expect second == Signature { longer_wall: 69, sides: [2, 5, 7, 9, 16, 25, 28, 33, 36] }
+  expect followed(nine_squares(), [first, second]) is none
+}
+
+expect followed(pinwheel(), []) is none
+expect followed(Plan.undivided(), []) is none
