@@ -1,4 +1,5 @@
 // Works out where a plan's fences have to stand for every plot to be square.
+import json { Json }
 import ./areas
 import ./equations { common_factor }
 import ./plan { Plan, Plot }
@@ -32,6 +33,7 @@ pub type Survey {
 
 // What makes two gardens the same one, however they're turned and whoever has which plot.
 pub data Signature { longer_wall: Int, sides: List<Int> }
+pub Signature is Json
 
 // The solver's own steps aren't proved, so its answer is checked before anyone sees it.
 pub fn survey(plan: Plan) -> Survey {

@@ -1,0 +1,70 @@
+// The approved plans that a player has found, and two famous ones that every album starts with.
+import json { Json }
+import ./hints { fewest_plots }
+import ./perfect { Perfect }
+import ./survey { Signature }
+
+pub table Classic | story: Str | code: Str {
+  brooks          | "Leonard Brooks cut this one into a jigsaw, and his mother fitted it together a different way." | "A0022B2043C4081D4173E7184F0216G1223H1336I3355J5374K5465L6486M3566"
+  duijvestijn     | "The garden itself is square. Adrianus Duijvestijn found it by computer in 1978." | "A0034B3092C90c1D91b2Eb1c3F3264G6285H82b3I83a5Ja3c7K0419L1448M4456N5465O5576P75a7Q4678R77caS1829T287aU092a"
+}
+
+pub fn Classic.garden(self) -> Perfect {
+  Perfect.read(@code) else panic("a classic garden wasn't approved")
+}
+
+// Only each plan's code is saved, oldest first. `packed` has the puzzles that were finished.
+pub data Album { codes: List<Text> = [], packed: List<Signature> = [] }
+Album is Json
+
+// The player's own gardens.
+pub fn Album.gardens(self) -> List<Perfect> { @codes.filter_map(code => Perfect.read(code)) }
+
+// Every garden in the album, including the classics.
+pub fn Album.signatures(self) -> List<Signature> {
+  (@gardens() + Classic.all.map(classic => classic.garden())).map(
+    garden => garden.solved.signature()
+  )
+}
+
+// Returns false if the album has that garden already, perhaps turned or mirrored.
+pub fn Album.add(edit self, garden: Perfect) -> Bool {
+  // No plan is ever pushed out by a new one.
+  claim (old @codes).is_prefix_of(@codes)
+
+  if @signatures().has(garden.solved.signature()) { return false }
+  @codes.push(garden.code())
+  true
+}
+
+pub fn Album.remove(edit self, garden: Perfect) {
+  @codes.retain(code => Perfect.read(code) != garden)
+}
+
+pub fn Album.mark_packed(edit self, garden: Perfect) {
+  if not @has_packed(garden) { @packed.push(garden.solved.signature()) }
+}
+
+pub fn Album.has_packed(self, garden: Perfect) -> Bool { @packed.has(garden.solved.signature()) }
+
+pub table Rosette | title: Str      | task: Str {
+  peace           | "Peace at last" | "Get a plan approved"
+  thrift          | "Small holding" | "Do it with only nine plots"
+  pair            | "The pair"      | "Find both nine-plot gardens"
+  crowd           | "Full house"    | "Please sixteen gardeners or more"
+  shelf           | "Archivist"     | "Collect ten gardens"
+  packer          | "Green fingers" | "Finish a packing puzzle"
+}
+
+pub fn Album.rosettes(self) -> List<Rosette> {
+  gardens = @gardens()
+  smallest = gardens.count(garden => garden.plots() == fewest_plots)
+  Rosette.all.filter(rosette => match rosette {
+    :peace => gardens.size >= 1
+    :thrift => smallest >= 1
+    :pair => smallest >= 2
+    :crowd => gardens.any(garden => garden.plots() >= 16)
+    :shelf => gardens.size >= 10
+    :packer => not @packed.is_empty()
+  })
+}

@@ -1,0 +1,72 @@
+import ./edits
+import ./hints { Search }
+import ./plan { Plan }
+import ./plan_code
+import ./samples { nine_squares, pinwheel, stirred }
+import ./survey { survey }
+
+fn perfect(plan: Plan) -> Perfect { Perfect.of(survey(plan)) else panic("it wasn't approved") }
+
+// Adds a garden that the album doesn't have yet.
+fn collect(edit album: Album, plots: Int) {
+  var plan = stirred(album.codes.size, plots)
+  var search = Search(plan, album.signatures())
+  var progress = search.step()
+  while progress == :searching { progress = search.step() }
+  :found(route) = progress else panic("no garden was found")
+  for junction in route { plan = edits.flip(plan, junction) }
+  expect album.add(perfect(plan))
+}
+
+test "the classics solve to their published sizes" {
+  expect Classic.brooks.garden().solved.height == 75
+  expect Classic.brooks.garden().solved.signature()
+    == Signature { longer_wall: 112, sides: [3, 5, 9, 11, 14, 19, 20, 24, 31, 33, 36, 39, 42] }
+  square = Classic.duijvestijn.garden().solved
+  expect (square.width, square.height) == (112, 112)
+  expect square.signature().sides
+    == [2, 4, 6, 7, 8, 9, 11, 15, 16, 17, 18, 19, 24, 25, 27, 29, 33, 35, 37, 42, 50]
+}
+
+test "a garden goes in once, whichever way up it is" {
+  var album = Album {}
+  on_its_side = Plan.of(nine_squares().plots.map(plot => plot.transposed())) else panic("no plan")
+  expect album.add(perfect(nine_squares()))
+  expect not album.add(perfect(on_its_side))
+  expect not album.add(Classic.brooks.garden())
+  expect album.gardens() == [perfect(nine_squares())]
+}
+
+test "a saved code that's garbled or refused isn't shown" {
+  album = Album {
+    codes: ["weeds", plan_code.write(pinwheel()), "A0011", plan_code.write(nine_squares())],
+  }
+
+  expect album.gardens() == [perfect(nine_squares())]
+}
+
+test "removing a garden leaves the others" {
+  var album = Album {}
+  for _ in 0..3 { collect(edit album, 10) }
+  before = album.gardens()
+  album.remove(before[1])
+  expect album.gardens() == [before[0], before[2]]
+}
+
+test "each rosette is won when its task is done, and no sooner" {
+  var album = Album {}
+  expect album.rosettes().is_empty()
+  collect(edit album, 15)
+  expect album.rosettes() == [:peace]
+  collect(edit album, 9)
+  expect album.rosettes() == [:peace, :thrift]
+  collect(edit album, 9)
+  expect album.rosettes() == [:peace, :thrift, :pair]
+  collect(edit album, 16)
+  for _ in 0..5 { collect(edit album, 11) }
+  expect album.rosettes() == [:peace, :thrift, :pair, :crowd]
+  collect(edit album, 12)
+  expect album.rosettes() == [:peace, :thrift, :pair, :crowd, :shelf]
+  album.mark_packed(Classic.brooks.garden())
+  expect album.rosettes() == Rosette.all
+}
