@@ -43,6 +43,9 @@ h1, h2, h3 { font-family: var(--font-heading); font-weight: 700; letter-spacing:
 .board > header { display: flex; align-items: center; justify-content: space-between; gap: 0.5rem; min-height: 2.25rem }
 .board h2 { margin: 0; font-size: 1.25rem; white-space: nowrap }
 
+.walls { fill: var(--soil); stroke: var(--fence); stroke-width: 10; stroke-linejoin: round }
+.portrait { display: block; width: 100%; border-radius: 8px; background: var(--lawn) }
+
 @media (max-width: 46rem) {
   .boards { grid-template-columns: minmax(0, 1fr); gap: 0.6rem }
   .board { padding: 0.5rem 0.7rem }

@@ -1,4 +1,5 @@
 import calls { CallError }
+import ./views/album_screen
 import ./views/frame { Frame }
 import ./views/planner
 

@@ -1,17 +1,23 @@
 // The plan that the player is working on.
+import storage
 import extra/undo
 import widgets/toasts
 import ./rules/edits { Junction, Run }
 import ./rules/gardeners
+import ./rules/perfect { Perfect }
 import ./rules/plan { Owner, Plan, max_plots }
 import ./rules/plan_code
 import ./rules/survey { survey }
 import ./rules/verdict { judge }
+import ./shelf
 
 // A first visit starts with a quarrel that one flip can settle.
 const opening_code = "A0013B1042C4061D4154E5164F1233G3244H0325I2334J2465"
 
-pub var plan = plan_code.read(opening_code) else panic("the opening plan can't be read")
+// Each tab has a plan of its own, and a new tab starts from the one that was changed last.
+live saved_code = storage.slot<Text>("plan", opening_code)
+
+pub var plan = plan_code.read(@saved_code.value) else opening_plan()
 pub var history = undo.History<Plan>.new()
 var last_chosen: Owner = 0
 
@@ -20,6 +26,7 @@ pub live chosen = @plan.plot_of(@last_chosen)?.owner else @plan.plots[0].owner
 pub live junctions = edits.junctions(@plan)
 pub live solved = survey(@plan)
 pub live verdict = judge(@solved.squares)
+pub live approved = Perfect.of(@solved)
 
 pub fn flip(junction: Junction) {
   // A second click can arrive before the first one has been drawn.
@@ -44,12 +51,24 @@ pub fn remove() {
   }
 }
 
-pub fn start_afresh() { change_to(Plan.undivided()) }
+pub fn go_back() {
+  if @history.undo(edit @plan) { save() }
+}
 
-pub fn go_back() { @history.undo(edit @plan) }
+pub fn go_forward() {
+  if @history.redo(edit @plan) { save() }
+}
 
-pub fn go_forward() { @history.redo(edit @plan) }
-
-fn change_to(next: Plan) {
+pub fn change_to(next: Plan) {
   @history.change(edit @plan, (edit current) => current = next)
+  save()
+}
+
+fn save() {
+  @saved_code.set(plan_code.write(@plan))
+  if @approved is some(garden) { shelf.file(garden) }
+}
+
+fn opening_plan() -> Plan {
+  plan_code.read(opening_code) else panic("the opening plan can't be read")
 }

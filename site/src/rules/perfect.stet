@@ -7,7 +7,7 @@ pub type Perfect { pub readonly solved: Survey }
   claim @solved.squares.size > 1 and is_perfect(@solved.squares)
 
 pub fn Perfect.of(solved: Survey) -> Perfect? {
-  claim (result is some(_)) == (solved.squares.size > 1 and is_perfect(solved.squares))
+  claim (result is not none) == (solved.squares.size > 1 and is_perfect(solved.squares))
 
   if judge(solved.squares).outcome != :approved { return none }
   Perfect { solved }

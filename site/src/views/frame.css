@@ -2,3 +2,9 @@
 header { display: flex; flex-wrap: wrap; align-items: center; gap: 0.25rem 0.75rem }
 h1 { margin: 0; font-size: clamp(1.35rem, 3vw, 2rem) }
 main { margin-top: 0.4rem }
+
+nav { display: flex; gap: 0.25rem; margin-inline-start: auto }
+nav a { padding: 0.4rem 0.9rem; border-radius: 2rem; color: inherit; font-weight: 600; text-decoration: none }
+nav a:hover { background: var(--lawn) }
+nav a[aria-current] { background: var(--primary); color: var(--primary-foreground) }
+.tally { margin-inline-start: 0.4rem; padding: 0.05rem 0.45rem; border-radius: 1rem; background: #8884; font-size: 0.85em }

@@ -1,6 +1,8 @@
 // What every screen has round it.
+import router
 import widgets/toasts
 import widgets/tooltips
+import ../shelf
 import ./crops { CropPatterns }
 
 pub view Frame(children: view()) {
@@ -8,6 +10,18 @@ pub view Frame(children: view()) {
     <CropPatterns/>
     <header>
       <h1>"Every Plot a Square"</h1>
+      <nav>
+        <a href="/" aria-current={if router.segments().is_empty() { "page" }}>
+          "Garden"
+        </a>
+        <a
+          href="/album"
+          aria-label="Album"
+          aria-current={if router.segments() == ["album"] { "page" }}
+        >
+          "Album" <span class="tally">{shelf.gardens.size}</span>
+        </a>
+      </nav>
     </header>
     <main>children()</main>
     <toasts.ToastList/>

@@ -1,5 +1,4 @@
 .garden { display: block; width: 100%; max-height: var(--board-height) }
-.walls { fill: var(--soil); stroke: var(--fence); stroke-width: 10; stroke-linejoin: round }
 
 .tie, .vanished { pointer-events: none }
 .tie rect { fill: #d0342c1f; stroke: #fff; stroke-width: 5 }

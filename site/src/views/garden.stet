@@ -38,7 +38,12 @@ pub view Garden() {
     <rect class="walls" x={@walls.x} y={@walls.y} width={@walls.width} height={@walls.height}/>
     for patch in @shown.patches {
       square = @solved.squares.first_where(found => found.owner == patch.owner) else continue
-      <Bed patch={patch} side={square.side} role="presentation" on.click={workbench.choose(patch.owner)}/>
+      <Bed
+        patch={patch}
+        side={square.side}
+        role="presentation"
+        on.click={workbench.choose(patch.owner)}
+      />
     }
     for patch in @shown.patches {
       if workbench.verdict.tied.any(square => square.owner == patch.owner) {

@@ -2,6 +2,7 @@
 import icons { Icon }
 import widgets/shortcuts { Command }
 import ../rules/gardeners
+import ../rules/plan { Plan }
 import ../workbench
 
 pub type Tool = split_down | split_across | remove | undo | redo
@@ -53,6 +54,6 @@ pub view PlanTools() {
     >
       <Icon name={icons.redo_2}/>
     </button>
-    <button class="ghost" on.click={workbench.start_afresh()}>"Start afresh"</button>
+    <button class="ghost" on.click={workbench.change_to(Plan.undivided())}>"Start afresh"</button>
   </div>
 }

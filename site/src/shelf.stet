@@ -1,0 +1,31 @@
+// The player's album, which is saved in the browser and shared by its tabs.
+import storage
+import widgets/toasts
+import ./rules/album { Album }
+import ./rules/minutes
+import ./rules/perfect { Perfect }
+
+live saved = storage.slot("album", Album {})
+
+pub live contents = @saved.value
+pub live gardens = @contents.gardens()
+pub live signatures = @contents.signatures()
+pub live rosettes = @contents.rosettes()
+
+pub fn file(garden: Perfect) {
+  is_new = @saved.change(it => it.add(garden))
+  if is_new and not @saved.has_failed {
+    toasts.show("New in the album: {size_of(garden)}.", kind: :success)
+  }
+}
+
+pub action throw_out(garden: Perfect) {
+  overlap if running
+
+  @saved.change(it => it.remove(garden))
+  if await toasts.show_with_button("Removed {size_of(garden)} from the album.", "Put it back") {
+    _ = @saved.change(it => it.add(garden))
+  }
+}
+
+pub fn size_of(garden: Perfect) -> Text { minutes.size(garden.solved.width, garden.solved.height) }

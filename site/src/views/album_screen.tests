@@ -1,0 +1,85 @@
+import test_tabs { BrowserTab, css, open_tab, role }
+import ../steps { first_cure, garden_size, second_cure, stamp }
+
+with test_tabs
+
+fn own_gardens(tab: BrowserTab) -> List<Text> { tab.texts(css(".own h3")) }
+
+fn with_two_gardens() -> BrowserTab {
+  tab = open_tab("/")
+  for step in [first_cure, "Undo", second_cure, "Album"] { tab.click(step) }
+  tab
+}
+
+test "a new album has only the classics, and a refused plan doesn't go in" {
+  tab = open_tab("/")
+  tab.click("Split down")
+  tab.click("Album")
+  expect own_gardens(tab).is_empty() and tab.is_visible("Flip some junctions")
+  expect tab.texts(css(".classics h3")) == ["112 × 75", "112 × 112"]
+  expect tab.texts(css(".classics .count")) == ["13 plots", "21 plots"]
+  expect tab.count(css(".won")) == 0
+}
+
+test "approved plans go in, newest first, and outlast a reload" {
+  tab = with_two_gardens()
+  tab.reload()
+  expect own_gardens(tab) == ["57 × 55", "65 × 47"]
+  expect tab.texts(css(".tally")) == ["2"] and tab.texts(css(".won b")) == ["Peace at last"]
+  expect tab.is_visible(role(:img, "Squares with sides of 23, 17, 25, 3, 22, 6, 11, 24, 5, 19"))
+}
+
+test "finding a garden again doesn't add it twice" {
+  tab = open_tab("/")
+  for step in [first_cure, "Undo", "Redo", "Undo", first_cure] { tab.click(step) }
+  expect tab.texts(css(".tally")) == ["1"]
+  expect tab.is_visible("New in the album: 65 × 47.") and tab.count(css(".toast")) == 1
+}
+
+test "a garden that's removed can be put back" {
+  tab = with_two_gardens()
+  tab.click("Remove 65 × 47")
+  expect own_gardens(tab) == ["57 × 55"]
+  tab.click("Put it back")
+  expect own_gardens(tab) == ["65 × 47", "57 × 55"]
+}
+
+test "a classic opens in the sketch, without becoming the player's or losing their work" {
+  tab = open_tab("/album")
+  tab.click("Sketch from 112 × 112")
+  expect (stamp(tab), garden_size(tab)) == ("Approved", "112 × 112")
+  expect tab.texts(css(".tally")) == ["0"]
+  tab.click("Undo")
+  expect garden_size(tab) == "101 × 94"
+}
+
+test "two tabs fill one album, and each keeps its own sketch" {
+  (first, second) = (open_tab("/"), open_tab("/"))
+  first.click(first_cure)
+  second.click(second_cure)
+  expect (garden_size(first), garden_size(second)) == ("65 × 47", "57 × 55")
+  first.click("Album")
+  expect own_gardens(first) == ["57 × 55", "65 × 47"]
+}
+
+test "the sketch outlasts a reload, as it was after the last undo" {
+  tab = open_tab("/")
+  for step in [first_cure, "Split down", "Undo"] { tab.click(step) }
+  tab.reload()
+  expect garden_size(tab) == "65 × 47"
+}
+
+test "damaged saves don't stop the page" {
+  tab = open_tab("/")
+  tab.store(:local, "plan", `"A0011B0011"`)
+  tab.store(:local, "album", `{"codes": ["weeds", "A0011B1021"]}`)
+  tab.reload()
+  expect garden_size(tab) == "101 × 94" and tab.texts(css(".tally")) == ["0"]
+}
+
+test "the page doesn't claim to have kept a plan that it couldn't save" {
+  tab = open_tab("/")
+  tab.set_storage_full(true)
+  tab.click(first_cure)
+  expect stamp(tab) == "Approved" and not tab.is_visible("New in the album: 65 × 47.")
+}
