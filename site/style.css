@@ -13,11 +13,12 @@
   --soil: #8a6b4a;
   --fence: #5b4127;
   --chosen: light-dark(#2f6fc0, #8db7ff);
+  --gold: #f2b21d;
   --red-ink: light-dark(#b92b23, #ff958a);
   --green-ink: light-dark(#28692b, #9bd88f);
 
   /* The sketch and the garden fit in the window together, with their buttons. */
-  --board-height: clamp(19rem, 100dvh - 20.5rem, 36rem);
+  --board-height: clamp(19rem, 100dvh - 23rem, 36rem);
 }
 
 html, body { background: var(--desk) }

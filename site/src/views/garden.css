@@ -1,4 +1,4 @@
-.garden { display: block; width: 100%; max-height: var(--board-height) }
+.garden { display: block; width: 100%; margin-block: auto; max-height: calc(var(--board-height) + 1.5rem) }
 
 .tie, .vanished { pointer-events: none }
 .tie rect { fill: #d0342c1f; stroke: #fff; stroke-width: 5 }

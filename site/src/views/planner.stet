@@ -4,7 +4,7 @@ import ./frame { Frame }
 import ./garden { Garden }
 import ./ruling { Areas, Ruling }
 import ./sketch { Sketch }
-import ./tools { PlanTools, PlotTools }
+import ./tools { Coach, PlanTools, PlotTools }
 
 pub view Planner() at "/" in Frame {
   var listener = shortcuts.Listener()
@@ -15,13 +15,13 @@ pub view Planner() at "/" in Frame {
   >
     <title>"Every Plot a Square"</title>
     <p class="lede">
-      "The committee insists that every plot be square, and "
-      <strong>"no two the same size"</strong> ". "
-      "Click a round post to flip its junction, or pick a plot and split it."
+      "The garden committee has fallen out over everything, even the bicycle shed. Now it wants "
+      <strong>"every plot square, and no two the same size."</strong>
     </p>
     <div class="boards">
       <section class="board" aria-label="Your sketch">
         <header><h2>"Your sketch"</h2><PlanTools/></header>
+        <Coach/>
         <Sketch/>
         <PlotTools/>
       </section>

@@ -73,6 +73,13 @@
   transition: scale 0.15s;
 }
 
+.advised::before { background: var(--gold); scale: 1.35; animation: beckon 1.3s ease-out infinite }
+
+@keyframes beckon {
+  from { box-shadow: 0 0 0 0 var(--gold) }
+  to { box-shadow: 0 0 0 12px transparent }
+}
+
 .swing { display: none; position: absolute; z-index: 2; width: 100%; height: 100%; overflow: visible; pointer-events: none }
 .before { stroke: var(--red-ink); stroke-width: 5 }
 .after { stroke: var(--green-ink); stroke-width: 5; stroke-linecap: round; stroke-dasharray: 5 9 }

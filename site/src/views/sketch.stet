@@ -2,6 +2,7 @@
 import ../rules/edits { Junction, Stretch }
 import ../rules/gardeners
 import ../rules/plan { Owner, Plot }
+import ../surveyor
 import ../workbench
 
 pub view Sketch() {
@@ -42,10 +43,13 @@ view RoughPlot(plot: Plot, side: Int) {
 // A junction's button, and a picture of its flip that shows while it's pointed at.
 view Post(junction: Junction) {
   (before, after) = junction.swing()
+  is_advised = surveyor.advice is some(:flip(advised, _)) and advised == junction
 
   <button
     class="plain post"
+    class.advised={is_advised}
     aria-label={label(junction)}
+    aria-description={if is_advised { "The gold post" }}
     style.left="{across(junction.x)}%"
     style.top="{down(junction.y)}%"
     on.click={workbench.flip(junction)}

@@ -3,14 +3,16 @@ import icons { Icon }
 import widgets/shortcuts { Command }
 import ../rules/gardeners
 import ../rules/plan { Plan }
+import ../surveyor
 import ../workbench
 
-pub type Tool = split_down | split_across | remove | undo | redo
+pub type Tool = split_down | split_across | remove | hint | undo | redo
 
 pub const commands: List<Command<Tool>> = [
   Command { id: :split_down, label: "Split down", keys: "d" },
   Command { id: :split_across, label: "Split across", keys: "a" },
   Command { id: :remove, label: "Remove", keys: "r" },
+  Command { id: :hint, label: "Hint", keys: "h" },
   Command { id: :undo, label: "Undo", keys: "mod+z" },
   Command { id: :redo, label: "Redo", keys: "mod+shift+z" },
 ]
@@ -20,6 +22,7 @@ pub fn use(tool: Tool) {
     :split_down => workbench.split(:upright)
     :split_across => workbench.split(:level)
     :remove => workbench.remove()
+    :hint => surveyor.toggle()
     :undo => workbench.go_back()
     :redo => workbench.go_forward()
   }
@@ -31,6 +34,25 @@ pub view PlotTools() {
     <button on.click={use(:split_down)}><Icon name={icons.columns_2}/>"Split down"</button>
     <button on.click={use(:split_across)}><Icon name={icons.rows_2}/>"Split across"</button>
     <button on.click={use(:remove)}><Icon name={icons.shovel}/>"Remove"</button>
+  </div>
+}
+
+// Says what to do next, which is the surveyor's advice if there is any.
+pub view Coach() {
+  <div class="coach" class.advising={surveyor.advice is not none}>
+    <p role="status">
+      match surveyor.advice {
+        none => "Click a round post to flip its junction. Pick a plot to split it."
+        some(:thinking) => "The surveyor is pacing it out…"
+        some(:flip(_, 1)) => "Flip the gold post for a garden that’s new to your album."
+        some(:flip(_, flips)) => "Follow the gold post. A new garden is {flips} flips away."
+        some(:split(more)) => "It can’t be done with fewer than nine plots. Add {more} more."
+        some(:stumped) => "The surveyor can’t find a new garden from here. Add or remove a plot."
+      }
+    </p>
+    <button class="small" aria-pressed={surveyor.advice is not none} on.click={use(:hint)}>
+      <Icon name={icons.lightbulb}/>"Hint"
+    </button>
   </div>
 }
 
