@@ -1,0 +1,78 @@
+// Helps a player to put pieces down. All of it goes through `Packing.place`, which has the rules.
+import ./packing { Packing }
+import ./square { Square }
+import ./survey { Survey }
+
+// The places where a piece sits snugly in a corner, in reading order. Any packing can be built from
+// these alone, by working from the top left.
+pub fn nooks(packing: Packing, index: Int) -> List<Square> {
+  piece = packing.pieces[index].square
+  others = packing.placed().filter(square => square.owner != piece.owner)
+  xs = stops(packing.width, piece.side, others.map(other => (other.x, other.side)))
+  ys = stops(packing.height, piece.side, others.map(other => (other.y, other.side)))
+  ys
+    .flat_map(y => xs.map(x => Square { ..piece, x, y }))
+    .filter(square => is_snug(packing, index, square))
+}
+
+// The nook that someone means by pointing at (x, y), or none if there isn't one near.
+pub fn nook_near(packing: Packing, nooks: [Square], x: F64, y: F64) -> Square? {
+  reach = F64(max(packing.width, packing.height)) / 6.0
+  near = nooks.filter(nook => distance(nook, x, y) <= F64(nook.side) * 0.75 + reach)
+  near.min_by(nook => (distance(nook, x, y) * 100.0).to_int() else Int.max_value())
+}
+
+// Places the largest piece that isn't where it belongs, and takes back any that are in its way. It
+// works toward whichever reflection of the answer the player is nearest to.
+pub fn place_one(edit packing: Packing, answer: Survey) {
+  placed = packing.placed()
+  goal =
+    reflections(answer).max_by(squares => squares.count(square => placed.has(square))) else return
+  next = goal.filter(square => not placed.has(square)).max_by(square => square.side) else return
+  for i, piece in copy packing.pieces {
+    if not piece.square.is_clear_of(next) { packing.take_back(i) }
+  }
+
+  if not put_down(edit packing, next) { panic("the way was just cleared") }
+}
+
+// Places the square's owner's piece where the square is. Returns false if it can't.
+pub fn put_down(edit packing: Packing, square: Square) -> Bool {
+  index = packing.pieces.find_where(piece => piece.square.owner == square.owner) else return false
+  packing.place(index, square.x, square.y)
+}
+
+// Along one wall, the positions at which a piece would touch an end or another piece.
+fn stops(length: Int, side: Int, others: [(Int, Int)]) -> List<Int> {
+  var found = Set.of([0, length - side])
+  for (start, size) in others {
+    found.add(start - side)
+    found.add(start + size)
+  }
+
+  found.keys().sorted()
+}
+
+// A snug piece has room, but something stops it sliding one way across and one way down.
+fn is_snug(packing: Packing, index: Int, square: Square) -> Bool {
+  packing.has_room(index, square)
+    and [-1, 1].any(step => not packing.has_room(index, Square { ..square, x: square.x + step }))
+    and [-1, 1].any(step => not packing.has_room(index, Square { ..square, y: square.y + step }))
+}
+
+// How far the point is from the square's middle.
+fn distance(square: Square, x: F64, y: F64) -> F64 {
+  half = F64(square.side) / 2.0
+  (F64(square.x) + half - x).hypot(F64(square.y) + half - y)
+}
+
+fn reflections(answer: Survey) -> List<List<Square>> {
+  var all: List<List<Square>> = [answer.squares]
+  all += all.map(squares => squares.map(it => Square { ..it, x: answer.width - it.side - it.x }))
+  all += all.map(squares => squares.map(it => Square { ..it, y: answer.height - it.side - it.y }))
+  if answer.width == answer.height {
+    all += all.map(squares => squares.map(it => Square { ..it, x: it.y, y: it.x }))
+  }
+
+  all
+}

@@ -1,0 +1,50 @@
+import ./album { Classic }
+import ./packing { empty_packing }
+import ./samples { nine_squares }
+import ./survey { survey }
+
+fn corners(squares: [Square]) -> List<(Int, Int)> { squares.map(square => (square.x, square.y)) }
+
+test "a piece goes in the corners that the walls and the other pieces make" {
+  var packing = empty_packing()
+  expect corners(nooks(packing, 0)) == [(0, 0), (15, 0), (0, 14), (15, 14)]
+  expect packing.place(0, 0, 0)
+  expect corners(nooks(packing, 6)) == [(18, 0), (23, 0), (0, 18), (0, 22), (23, 22)]
+  expect corners(nooks(packing, 0)) == [(0, 0), (15, 0), (0, 14), (15, 14)]
+}
+
+test "pointing picks the nearest nook, unless it's far away" {
+  packing = empty_packing()
+  expect nook_near(packing, nooks(packing, 0), 20.0, 12.0)
+    == Square { owner: 0, x: 15, y: 0, side: 18 }
+  expect nook_near(packing, nooks(packing, 7), 31.0, 30.0)
+    == Square { owner: 7, x: 32, y: 31, side: 1 }
+  expect nook_near(packing, nooks(packing, 7), 16.0, 16.0) is none
+}
+
+test "a whole garden can be packed by pointing at where each piece belongs" {
+  garden = Classic.all[each(0, 1)].garden()
+  var packing = Packing(garden)
+  for square in garden.solved.squares.sorted_by(square => (square.y, square.x)) {
+    half = F64(square.side) / 2.0
+    near =
+      nook_near(packing, nooks(packing, square.owner), F64(square.x) + half, F64(square.y) + half)
+    expect near == square and put_down(edit packing, square)
+  }
+
+  expect packing.is_finished()
+}
+
+test "help keeps to the reflection that the player has begun" {
+  var packing = empty_packing()
+  expect packing.place(0, 15, 14)
+  place_one(edit packing, survey(nine_squares()))
+  expect corners(packing.placed()) == [(15, 14), (0, 17)]
+}
+
+test "help finishes the puzzle from any muddle" (moves: List<(u8, u8, u8)>) {
+  var packing = empty_packing()
+  for (piece, x, y) in moves { _ = packing.place(piece % 9, x % 33, y % 32) }
+  for _ in 0..9 { place_one(edit packing, survey(nine_squares())) }
+  expect packing.is_finished()
+}

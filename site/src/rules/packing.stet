@@ -1,0 +1,83 @@
+// The packing puzzle, in which an approved garden's squares are fitted back between its walls.
+import ./perfect { Perfect }
+import ./square { Square }
+
+// The position of a piece that isn't placed means nothing.
+pub data Piece { square: Square, is_placed: Bool }
+
+pub type Packing {
+  pub readonly width: Int,
+  pub readonly height: Int,
+  pub readonly pieces: List<Piece>,
+}
+  // No piece ever sticks out of the garden, or lies on another.
+  claim every piece in @pieces {
+    if piece.is_placed { piece.square.is_inside(@width, @height) }
+  }
+  claim every i, a in @pieces {
+    every j, b in @pieces {
+      if i != j and a.is_placed and b.is_placed { a.square.is_clear_of(b.square) }
+    }
+  }
+  // The pieces have exactly the garden's area, so any way of placing them all fills it.
+  claim @pieces.sum(piece => piece.square.side * piece.square.side) == @width * @height
+
+pub fn Packing.new(garden: Perfect) -> Packing {
+  claim every piece in result.pieces { not piece.is_placed }
+
+  solved = garden.solved
+  pieces = solved.squares.map(square => Piece { square, is_placed: false })
+  Packing { width: solved.width, height: solved.height, pieces }
+}
+
+// Puts a piece down, or moves it, with its top left corner at (x, y). Returns false if it won't
+// fit.
+pub fn Packing.place(edit self, index: Int, x: Int, y: Int) -> Bool {
+  require 0 <= index < @pieces.size
+  spec moved = Square { ..old @pieces[index].square, x, y }
+  claim result
+    == (moved.is_inside(@width, @height) and every i, piece in old @pieces {
+      i == index or not piece.is_placed or piece.square.is_clear_of(moved)
+    })
+
+  claim if result {
+    @pieces == (old @pieces).with_item_at(index, Piece { square: moved, is_placed: true })
+  } else {
+    identical(self, old self)
+  }
+
+  square = Square { ..@pieces[index].square, x, y }
+  if not @has_room(index, square) { return false }
+  @pieces[index] = Piece { square, is_placed: true }
+  true
+}
+
+pub fn Packing.take_back(edit self, index: Int) {
+  require 0 <= index < @pieces.size
+
+  @pieces[index].is_placed = false
+}
+
+// Whether the square could go down, if the piece at `index` were out of the way.
+pub fn Packing.has_room(self, index: Int, square: Square) -> Bool {
+  for i, piece in @pieces {
+    if i != index and piece.is_placed and not piece.square.is_clear_of(square) { return false }
+  }
+
+  square.is_inside(@width, @height)
+}
+
+pub fn Packing.placed(self) -> List<Square> {
+  @pieces.filter(piece => piece.is_placed).map(piece => piece.square)
+}
+
+pub fn Packing.bare_ground(self) -> Int {
+  @width * @height
+    - @pieces.sum(piece => if piece.is_placed { piece.square.side * piece.square.side } else { 0 })
+}
+
+pub fn Packing.is_finished(self) -> Bool {
+  claim if result { @bare_ground() == 0 }
+
+  @pieces.all(piece => piece.is_placed)
+}
