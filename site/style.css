@@ -44,7 +44,23 @@ h1, h2, h3 { font-family: var(--font-heading); font-weight: 700; letter-spacing:
 .board > header { display: flex; align-items: center; justify-content: space-between; gap: 0.5rem; min-height: 2.25rem }
 .board h2 { margin: 0; font-size: 1.25rem; white-space: nowrap }
 
-.walls { fill: var(--soil); stroke: var(--fence); stroke-width: 10; stroke-linejoin: round }
+/* The committee's rubber stamp, in the color --ink. */
+.stamp {
+  flex: none;
+  padding: 0.2rem 0.7rem;
+  border: 4px double var(--ink);
+  border-radius: 6px;
+  color: var(--ink);
+  font: 800 1.1rem/1.5 var(--font-heading);
+  letter-spacing: 0.1em;
+  text-transform: uppercase;
+  rotate: -4deg;
+  animation: stamp 0.3s cubic-bezier(0.5, 0, 0.9, 0.6);
+}
+
+@keyframes stamp { from { scale: 1.8; opacity: 0 } }
+
+.walls { fill: var(--soil); paint-order: stroke; stroke: var(--fence); stroke-width: 10; stroke-linejoin: round }
 .portrait { display: block; width: 100%; border-radius: 8px; background: var(--lawn) }
 
 @media (max-width: 46rem) {

@@ -2,6 +2,7 @@ import calls { CallError }
 import ./views/album_screen
 import ./views/frame { Frame }
 import ./views/planner
+import ./views/puzzle_screen
 
 view Lost(error: CallError) at else in Frame {
   <title>"Every Plot a Square"</title>

@@ -28,4 +28,6 @@ pub action throw_out(garden: Perfect) {
   }
 }
 
+pub fn mark_packed(garden: Perfect) { @saved.change(it => it.mark_packed(garden)) }
+
 pub fn size_of(garden: Perfect) -> Text { minutes.size(garden.solved.width, garden.solved.height) }

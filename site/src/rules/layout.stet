@@ -16,21 +16,23 @@ pub fn Box.bottom(self) -> F64 { @y + @height }
 
 pub fn Box.middle(self) -> (F64, F64) { (@x + @width / 2.0, @y + @height / 2.0) }
 
+// Draws a square in a garden whose top left corner is the picture's.
+pub fn scaled(square: Square, scale: F64) -> Patch {
+  side = F64(square.side) * scale
+  Patch {
+    owner: square.owner,
+    box: Box { x: F64(square.x) * scale, y: F64(square.y) * scale, width: side, height: side },
+  }
+}
+
 // Draws a garden as large as it can be in the middle of the frame.
 pub fn fitted(width: Int, height: Int, squares: [Square], frame: Box) -> Layout {
   scale = min(frame.width / F64(width), frame.height / F64(height))
   (across, down) = (F64(width) * scale, F64(height) * scale)
   (x, y) = (frame.x + (frame.width - across) / 2.0, frame.y + (frame.height - down) / 2.0)
   patches = squares.map(square => {
-    side = F64(square.side) * scale
-    box = Box {
-      x: x + F64(square.x) * scale,
-      y: y + F64(square.y) * scale,
-      width: side,
-      height: side,
-    }
-
-    Patch { owner: square.owner, box }
+    box = scaled(square, scale).box
+    Patch { owner: square.owner, box: Box { ..box, x: x + box.x, y: y + box.y } }
   })
 
   Layout { walls: Box { x, y, width: across, height: down }, patches }

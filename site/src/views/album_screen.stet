@@ -58,9 +58,16 @@ view Card(garden: Perfect, story: Str?) {
 
   <li class="board">
     <Portrait solved={garden.solved}/>
-    <header><h3>{size}</h3><small class="count">"{garden.plots()} plots"</small></header>
+    <header>
+      <h3>{size}</h3>
+      if shelf.contents.has_packed(garden) { <span class="badge success">"Packed"</span> }
+      <small class="count">"{garden.plots()} plots"</small>
+    </header>
     if story is some(words) { <p>{words}</p> }
     <footer>
+      <a class="button" href="/pack/{garden.code()}" aria-label="Scramble {size}">
+        <Icon name={icons.shuffle}/>"Scramble"
+      </a>
       <button
         class="ghost"
         aria-label="Sketch from {size}"

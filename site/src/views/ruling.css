@@ -1,24 +1,10 @@
-.ruling { display: flex; align-items: center; gap: 1rem; min-height: 3.5rem; --ink: var(--muted-foreground) }
+.ruling { display: flex; flex-wrap: wrap; align-items: center; gap: 1rem; min-height: 3.5rem; --ink: var(--muted-foreground) }
 .refused { --ink: var(--red-ink) }
 .approved { --ink: var(--green-ink) }
 .ruling p, .objections { margin: 0; padding: 0; list-style: none }
 .objections li { display: inline; margin-inline-end: 0.4em }
 .note { color: var(--muted-foreground) }
-
-.stamp {
-  flex: none;
-  padding: 0.2rem 0.7rem;
-  border: 4px double var(--ink);
-  border-radius: 6px;
-  color: var(--ink);
-  font: 800 1.1rem/1.5 var(--font-heading);
-  letter-spacing: 0.1em;
-  text-transform: uppercase;
-  rotate: -4deg;
-  animation: stamp 0.3s cubic-bezier(0.5, 0, 0.9, 0.6);
-}
-
-@keyframes stamp { from { scale: 1.8; opacity: 0 } }
+.ruling > div { flex: 1 1 12rem }
 
 .areas { display: flex; flex-wrap: wrap; align-items: baseline; justify-content: center; gap: 0.6rem 0.5rem }
 .sign { color: var(--muted-foreground) }

@@ -30,6 +30,9 @@ pub view Ruling() {
         <small class="note">{note}</small>
       }
     </div>
+    if workbench.approved is some(garden) {
+      <a class="button primary" href="/pack/{garden.code()}">"Scramble it"</a>
+    }
   </div>
 }
 

@@ -1,0 +1,115 @@
+import test_tabs { BrowserTab, css, open_tab }
+import ./rules/plan_code
+import ./rules/samples { nine_squares, pinwheel }
+import ./steps { first_cure }
+
+with test_tabs
+
+// Its pieces are 18, 15, 14, 10, 9, 8, 7, 4 and 1, in a garden of 33 by 32.
+fn open_puzzle() -> BrowserTab { open_tab("/pack/{plan_code.write(nine_squares())}") }
+
+fn progress(tab: BrowserTab) -> Text { tab.texts(css(".progress")).join("") }
+
+fn bare_ground(tab: BrowserTab) -> Text {
+  tab.texts(css(".bare")).join("").replace("Bare ground: ", "")
+}
+
+// The point is in the garden's units.
+fn point_at(tab: BrowserTab, x: F64, y: F64) {
+  unit = tab.bounding_box(css("#ground")).width / 33.0
+  tab.point_at(css("#ground"), x * unit, y * unit)
+}
+
+fn click_at(tab: BrowserTab, x: F64, y: F64) {
+  point_at(tab, x, y)
+  tab.pointer_down()
+  tab.pointer_up()
+}
+
+fn place_by_keys(tab: BrowserTab, side: Int) {
+  tab.press_in("Pick up the {side}", "enter")
+  tab.press("right")
+  tab.press("enter")
+}
+
+test "an approved plan is scrambled, packed, and marked so in the album" {
+  tab = open_tab("/")
+  tab.click(first_cure)
+  tab.click("Scramble it")
+  expect bare_ground(tab) == "3,055" and tab.count(css(".piece")) == 10
+  for _ in 0..10 { tab.click("Place one") }
+  expect tab.is_visible("Packed") and bare_ground(tab) == "0" and tab.is_disabled("Place one")
+  tab.click("Album")
+  expect tab.texts(css(".own .badge")) == ["Packed"] and tab.count(css(".classics .badge")) == 0
+  expect tab.texts(css(".won b")) == ["Peace at last", "Green fingers"]
+}
+
+test "a puzzle can be finished with the keys alone" {
+  tab = open_puzzle()
+  for side in [18, 15, 7, 8, 14, 4, 10, 1] { place_by_keys(tab, side) }
+  expect bare_ground(tab) == "81" and progress(tab).starts_with("1 plot to go.")
+  place_by_keys(tab, 9)
+  expect tab.is_visible("Packed")
+}
+
+test "the arrow keys go round the nooks, and Escape lets go" {
+  tab = open_puzzle()
+  tab.press_in("Pick up the 18", "enter")
+  expect tab.count(css(".nook")) == 4
+  tab.press("left")
+  expect progress(tab) == "The 18 would go 15 across and 14 down."
+  tab.press("right")
+  tab.press("right")
+  expect progress(tab) == "The 18 would go 15 across and 0 down."
+  tab.press("escape")
+  expect tab.count(css(".nook")) == 0 and bare_ground(tab) == "1,056"
+}
+
+test "a piece is placed by two clicks, and taken back by one" {
+  tab = open_puzzle()
+  tab.click("Pick up the 10")
+  click_at(tab, 27.0, 26.0)
+  expect bare_ground(tab) == "956"
+  expect tab.attribute(css(".placed"), "transform") == "translate(348.48 333.33)"
+  click_at(tab, 27.0, 26.0)
+  expect bare_ground(tab) == "1,056"
+}
+
+test "a piece isn't put on top of another" {
+  tab = open_puzzle()
+  place_by_keys(tab, 18)
+  tab.click("Pick up the 4")
+  click_at(tab, 6.0, 6.0)
+  expect tab.is_visible("A plot has to fit snugly in a corner, and there’s none for it there.")
+  expect bare_ground(tab) == "732"
+}
+
+test "the page says when a piece has no room at all" {
+  tab = open_puzzle()
+  for side in [14, 15, 10] { place_by_keys(tab, side) }
+  tab.click("Pick up the 9")
+  tab.press("left")
+  tab.press("enter")
+  tab.click("Pick up the 18")
+  expect progress(tab).starts_with("There’s no room left for that one.")
+  tab.click("Take back the 9")
+  expect bare_ground(tab) == "535"
+}
+
+test "scrambling empties the garden and the hand, and shuffles the tray" {
+  tab = open_puzzle()
+  before = tab.texts(css(".piece"))
+  tab.click("Place one")
+  tab.click("Pick up the 4")
+  tab.click("Scramble")
+  expect bare_ground(tab) == "1,056" and tab.count(css(".nook")) == 0
+  after = tab.texts(css(".piece"))
+  expect after != before and after.sorted() == before.sorted()
+}
+
+test "a link to a refused plan, or to no plan, isn't a puzzle" {
+  tab = open_tab("/pack/{each("weeds", plan_code.write(pinwheel()))}")
+  tab.click("Pick one from the album.")
+  tab.click("Scramble 112 × 75")
+  expect bare_ground(tab) == "8,400"
+}

@@ -1,0 +1,15 @@
+/* --unit is the length on the screen of one of the garden's units. */
+.board { container-type: inline-size }
+.board > :global(*) { --unit: min((100cqw - 1rem) / var(--columns), (var(--board-height) + 4rem) / var(--rows)) }
+
+.progress {
+  --ink: var(--green-ink);
+
+  display: flex;
+  align-items: center;
+  justify-content: center;
+  gap: 1rem;
+  min-height: 3.25rem;
+  margin: 0;
+  text-align: center;
+}

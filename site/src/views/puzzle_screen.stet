@@ -1,0 +1,95 @@
+// The screen on which a garden is packed. Its address holds the plan, so it can be sent to a
+// friend.
+import icons { Icon }
+import ../puzzle { puzzle }
+import ../rules/minutes
+import ../rules/perfect { Perfect }
+import ../shelf
+import ./frame { Frame }
+import ./ground { Ground }
+import ./tray { Tray }
+
+pub view PuzzleScreen(code: Text) at "/pack/{code}" in Frame {
+  <title>"Packing puzzle · Every Plot a Square"</title>
+  match Perfect.read(code) {
+    some(garden) => <Puzzle garden={garden}/>
+    none => <p class="empty">
+      "This link isn’t to an approved garden. " <a href="/album">"Pick one from the album."</a>
+    </p>
+  }
+}
+
+view Puzzle(garden: Perfect) {
+  live game = puzzle(garden)
+
+  fn press(event: KeyEvent) {
+    if @game.held is none { return }
+    match event.key {
+      "ArrowRight" | "ArrowDown" => @game.step_aim(1)
+      "ArrowLeft" | "ArrowUp" => @game.step_aim(-1)
+      "Enter" if @game.aim is not none => @game.put_down()
+      "Escape" => @game.let_go()
+      else => return
+    }
+
+    event.prevent_default()
+  }
+
+  <div
+    class="screen"
+    style.--columns={garden.solved.width}
+    style.--rows={garden.solved.height}
+    on.keydown={press(event)}
+  >
+    <p class="lede">
+      "A gale has scattered the plots. " <strong>"Fit them all back between the walls."</strong>
+      " Any way that fits will do."
+    </p>
+    <div class="boards">
+      <section class="board lawn" aria-label="The garden">
+        <header>
+          <h2>{shelf.size_of(garden)}</h2>
+          <small class="bare">"Bare ground: {@game.packing.bare_ground().with_commas()}"</small>
+        </header>
+        <Ground game={@game}/>
+        <Progress game={@game}/>
+      </section>
+      <section class="board" aria-label="The loose plots">
+        <header>
+          <h2>"Loose plots"</h2>
+          <div class="row" style.--gap="0.1rem">
+            <button
+              class="ghost"
+              disabled={@game.packing.is_finished()}
+              on.click={@game.place_one()}
+            >
+              <Icon name={icons.lightbulb}/>"Place one"
+            </button>
+            <button class="ghost" on.click={@game.scramble()}>
+              <Icon name={icons.shuffle}/>"Scramble"
+            </button>
+          </div>
+        </header>
+        <Tray game={@game}/>
+      </section>
+    </div>
+  </div>
+}
+
+view Progress(game: puzzle) {
+  live left = game.packing.pieces.count(piece => not piece.is_placed)
+
+  <p class="progress" role="status">
+    if @left == 0 {
+      <strong class="stamp">"Packed"</strong> "Every plot is back, without a gap."
+    } else if game.aim is some(nook) {
+      "The {nook.side.with_commas()} would go {nook.x.with_commas()} across and {nook.y.with_commas()} down."
+    } else if game.held is none {
+      "{@left.with_noun("plot")} to go. Drag one in, or click it and then its place."
+    } else if game.open_nooks.is_empty() {
+      "There’s no room left for that one. Click a plot in the garden to take it back."
+    } else {
+      "Choose a gold dot, by pointing or with the arrow keys and Enter."
+    }
+  </p>
+}
