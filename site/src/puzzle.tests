@@ -1,4 +1,4 @@
-import test_tabs { BrowserTab, css, open_tab }
+import test_tabs { BrowserTab, css, open_blank_tab, open_tab }
 import ./rules/plan_code
 import ./rules/samples { nine_squares, pinwheel }
 import ./steps { first_cure }
@@ -112,4 +112,69 @@ test "a link to a refused plan, or to no plan, isn't a puzzle" {
   tab.click("Pick one from the album.")
   tab.click("Scramble 112 × 75")
   expect bare_ground(tab) == "8,400"
+}
+
+// Presses on the target, and carries it to a point in the garden without letting go.
+fn carry(tab: BrowserTab, target: Str, x: F64, y: F64) {
+  tab.point_at(target, 12.0, 12.0)
+  tab.pointer_down()
+  point_at(tab, x + 1.0, y + 1.0)
+  point_at(tab, x, y)
+}
+
+test "a piece is dragged in, moved, and dragged out" {
+  tab = open_puzzle()
+  carry(tab, "Pick up the 10", 4.0, 6.0)
+  expect progress(tab) == "The 10 would go 0 across and 0 down." and tab.count(css(".carried")) == 1
+  tab.pointer_up()
+  expect bare_ground(tab) == "956" and tab.count(css(".carried")) == 0
+
+  carry(tab, css(".placed"), 27.0, 26.0)
+  tab.pointer_up()
+  expect tab.attribute(css(".placed"), "transform") == "translate(348.48 333.33)"
+
+  carry(tab, css(".placed"), 45.0, 10.0)
+  tab.pointer_up()
+  expect bare_ground(tab) == "1,056" and tab.count(css(".nook")) == 0
+}
+
+test "a drag that's given up, or ends nowhere, leaves the piece where it was" {
+  tab = open_puzzle()
+  place_by_keys(tab, 4)
+  is_given_up = each(true, false)
+  if is_given_up {
+    carry(tab, css(".placed"), 30.0, 30.0)
+    tab.press("escape")
+  } else {
+    carry(tab, css(".placed"), 16.0, 16.0)
+  }
+
+  tab.pointer_up()
+  expect tab.attribute(css(".placed"), "transform") == "translate(0.00 0.00)"
+  expect tab.count(css(".carried")) == 0 and tab.count(css(".nook")) == 0
+}
+
+test "a finger can drag a piece or tap it into place, and a canceled touch places nothing" {
+  tab = open_blank_tab()
+  tab.add_touch_screen()
+  tab.visit("/pack/{plan_code.write(nine_squares())}")
+  for side in [18, 15] {
+    tab.finger_down("Pick up the {side}", 12.0, 12.0)
+    for x in [300.0, 350.0] { tab.finger_move(css("#ground"), x, 100.0) }
+    if side == 18 { tab.cancel_touch() } else { tab.finger_up() }
+  }
+
+  expect bare_ground(tab) == "831" and tab.count(css(".carried")) == 0
+  tab.tap("Pick up the 14")
+  tab.finger_down(css("#ground"), 60.0, 60.0)
+  tab.finger_up()
+  expect bare_ground(tab) == "635"
+}
+
+test "a piece that's dragged a little and dropped in its own place stays there" {
+  tab = open_puzzle()
+  place_by_keys(tab, 18)
+  carry(tab, css(".placed"), 8.0, 8.0)
+  tab.pointer_up()
+  expect bare_ground(tab) == "732"
 }

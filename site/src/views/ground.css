@@ -1,6 +1,9 @@
 #ground { display: block; width: calc(var(--unit) * var(--columns)); margin: auto; overflow: visible }
 
-.placed { cursor: pointer; animation: plant 0.25s ease-out }
+/* Some browsers ignore touch-action on the shapes inside an SVG. */
+#ground:has(.placed) { touch-action: none }
+
+.placed { cursor: grab; animation: plant 0.25s ease-out }
 .lifted { opacity: 0.3 }
 .aimed { opacity: 0.65; pointer-events: none }
 .nook { fill: var(--gold); stroke: var(--fence); stroke-width: 2; pointer-events: none }

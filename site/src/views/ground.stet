@@ -3,11 +3,12 @@ import ../puzzle { puzzle }
 import ../rules/layout { Box }
 import ../rules/packing { Packing }
 import ./crops { Bed }
+import ./hand { hand }
 
 // How many of the picture's units there are to one of the garden's.
 pub fn drawing_scale(packing: Packing) -> F64 { 500.0 / F64(max(packing.width, packing.height)) }
 
-pub view Ground(game: puzzle) {
+pub view Ground(game: puzzle, fingers: hand) {
   live scale = drawing_scale(game.packing)
   live frame = Box {
     x: 0.0,
@@ -28,8 +29,8 @@ pub view Ground(game: puzzle) {
     class.finished={game.packing.is_finished()}
     viewBox="0 0 {@frame.width} {@frame.height}"
     role="presentation"
-    on.pointermove={aim(event)}
-    on.pointerleave={game.aim_away()}
+    on.pointermove={if not fingers.is_carrying { aim(event) }}
+    on.pointerleave={if not fingers.is_carrying { game.aim_away() }}
     on.click={
       if game.held is none { return }
       aim(event)
@@ -45,8 +46,9 @@ pub view Ground(game: puzzle) {
         class="placed"
         class.lifted={game.held == index}
         role="presentation"
+        on.pointerdown={fingers.grab(index, event)}
         on.click={
-          if game.held is not none { return }
+          if game.held is not none or fingers.has_dragged { return }
           event.stop_propagation()
           game.take_back(index)
         }

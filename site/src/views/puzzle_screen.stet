@@ -7,6 +7,7 @@ import ../rules/perfect { Perfect }
 import ../shelf
 import ./frame { Frame }
 import ./ground { Ground }
+import ./hand { Carried, hand }
 import ./tray { Tray }
 
 pub view PuzzleScreen(code: Text) at "/pack/{code}" in Frame {
@@ -21,6 +22,7 @@ pub view PuzzleScreen(code: Text) at "/pack/{code}" in Frame {
 
 view Puzzle(garden: Perfect) {
   live game = puzzle(garden)
+  live fingers = hand(@game)
 
   fn press(event: KeyEvent) {
     if @game.held is none { return }
@@ -51,7 +53,7 @@ view Puzzle(garden: Perfect) {
           <h2>{shelf.size_of(garden)}</h2>
           <small class="bare">"Bare ground: {@game.packing.bare_ground().with_commas()}"</small>
         </header>
-        <Ground game={@game}/>
+        <Ground game={@game} fingers={@fingers}/>
         <Progress game={@game}/>
       </section>
       <section class="board" aria-label="The loose plots">
@@ -70,9 +72,10 @@ view Puzzle(garden: Perfect) {
             </button>
           </div>
         </header>
-        <Tray game={@game}/>
+        <Tray game={@game} fingers={@fingers}/>
       </section>
     </div>
+    <Carried game={@game} fingers={@fingers}/>
   </div>
 }
 

@@ -20,11 +20,12 @@
   box-shadow: 0 2px 5px #0004;
   rotate: var(--tilt);
   cursor: grab;
+  touch-action: none;
   transition: rotate 0.15s, scale 0.15s;
 }
 
 .piece[aria-pressed="true"] { rotate: 0deg; scale: 1.06; box-shadow: 0 0 0 5px var(--gold), 0 6px 14px #0005 }
-.piece.gone { border: 2px dashed var(--edge); box-shadow: none; cursor: pointer }
+.piece.gone { border: 2px dashed var(--edge); box-shadow: none; cursor: pointer; touch-action: auto }
 svg { display: block; width: 100%; height: 100%; overflow: visible; pointer-events: none }
 
 @media (max-width: 46rem) {

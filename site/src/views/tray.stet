@@ -4,8 +4,9 @@ import ../rules/layout { Box, Patch }
 import ../rules/square { Square }
 import ./crops { Bed }
 import ./ground { drawing_scale }
+import ./hand { hand }
 
-pub view Tray(game: puzzle) {
+pub view Tray(game: puzzle, fingers: hand) {
   fn pick(index: Int) {
     if game.packing.pieces[index].is_placed {
       game.take_back(index)
@@ -27,6 +28,7 @@ pub view Tray(game: puzzle) {
         aria-pressed={game.held == index}
         style.--side={piece.square.side}
         style.--tilt="{(index * 5 + game.tray_order[0]) % 9 - 4}deg"
+        on.pointerdown={if not piece.is_placed { fingers.grab(index, event) }}
         on.click={pick(index)}
       >
         if not piece.is_placed {

@@ -1,0 +1,78 @@
+// Dragging a puzzle's pieces, by mouse, pen or finger.
+import page
+import extra/sortable/dragging
+import ../puzzle { puzzle }
+import ./ground { drawing_scale }
+import ./tray { Turf }
+
+pub helper hand(game: puzzle) {
+  live drag = dragging.drag<Int>(
+    on.lift: lift(value),
+    on.follow: follow(),
+    on.drop: drop(),
+    on.cancel: game.let_go(),
+  )
+
+  pub live pointer = @drag.pointer
+  pub live is_carrying = @drag.is_lifted
+
+  // The screen's pixels to one of the garden's units, as last measured.
+  pub var pixels = 1.0
+
+  // A drag that ends on the piece where it began is followed by a click, which has to be ignored.
+  pub var has_dragged = false
+
+  pub fn grab(index: Int, event: PointerEvent) {
+    @has_dragged = false
+    @drag.begin(index, event.handle, on_handle: true)
+  }
+
+  fn lift(index: Int) {
+    @has_dragged = true
+    game.hold(index)
+  }
+
+  fn follow() {
+    match point_in_garden() {
+      some((x, y)) => game.aim_at(x, y)
+      none => game.aim_away()
+    }
+  }
+
+  // A piece that's dropped outside the garden goes back to the tray.
+  fn drop() {
+    index = game.held else return
+    follow()
+    if point_in_garden() is none { game.take_back(index) } else { game.put_down() }
+    game.let_go()
+  }
+
+  // A pointer that's just over a wall still counts, or small pieces would be hard to put by one.
+  fn point_in_garden() -> (F64, F64)? {
+    ground = try page.rect("#ground")
+    @pixels = ground.width / F64(game.packing.width)
+    (x, y) = (@drag.pointer.x - ground.x, @drag.pointer.y - ground.y)
+    if not (-slack <= x <= ground.width + slack and -slack <= y <= ground.height + slack) {
+      return none
+    }
+
+    (x / @pixels, y / @pixels)
+  }
+}
+
+const slack = 20.0
+
+// The piece that's being dragged, at the size that it will have in the garden.
+pub view Carried(game: puzzle, fingers: hand) {
+  if fingers.is_carrying and game.held is some(index) {
+    square = game.packing.pieces[index].square
+    <div
+      class="carried"
+      style.left="{fingers.pointer.x}px"
+      style.top="{fingers.pointer.y}px"
+      style.width="{max(F64(square.side) * fingers.pixels, 28.0)}px"
+    >
+      <Turf square={square} scale={drawing_scale(game.packing)}/>
+    </div>
+  }
+}
