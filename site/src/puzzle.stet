@@ -1,5 +1,6 @@
 // A packing puzzle that's being played, and the piece that's in the player's hand.
 import random
+import storage
 import widgets/toasts
 import ./rules/nooks
 import ./rules/packing { Packing }
@@ -8,7 +9,9 @@ import ./rules/square { Square }
 import ./shelf
 
 pub helper puzzle(garden: Perfect) {
-  pub var packing = Packing(garden)
+  live saved = storage.slot("puzzle {garden.code()}", List<Square>())
+
+  pub var packing = resumed(garden, @saved.value)
   pub var tray_order = scrambled(garden.plots())
 
   // A piece that's held stays where it was until it's put down, so letting go changes nothing.
@@ -72,8 +75,22 @@ pub helper puzzle(garden: Perfect) {
 
   fn settle() {
     let_go()
-    if @packing.is_finished() { shelf.mark_packed(garden) }
+    if @packing.is_finished() {
+      shelf.mark_packed(garden)
+
+      // A finished puzzle is scrambled again the next time that it's opened.
+      @saved.set([])
+    } else {
+      @saved.set(@packing.placed())
+    }
   }
+}
+
+// Saved pieces are put down by the usual rules, so any that don't fit are left in the tray.
+fn resumed(garden: Perfect, placed: [Square]) -> Packing {
+  var packing = Packing(garden)
+  for square in placed { _ = nooks.put_down(edit packing, square) }
+  packing
 }
 
 fn scrambled(count: Int) -> List<Int> {

@@ -178,3 +178,26 @@ test "a piece that's dragged a little and dropped in its own place stays there" 
   tab.pointer_up()
   expect bare_ground(tab) == "732"
 }
+
+test "a half-done puzzle is kept, and a finished one starts over" {
+  tab = open_puzzle()
+  for side in [18, 15] { place_by_keys(tab, side) }
+  tab.click("Album")
+  tab.click("Scramble 112 × 75")
+  expect bare_ground(tab) == "8,400"
+  tab.visit("/pack/{plan_code.write(nine_squares())}")
+  expect bare_ground(tab) == "507"
+  for _ in 0..7 { tab.click("Place one") }
+  expect bare_ground(tab) == "0"
+  tab.reload()
+  expect bare_ground(tab) == "1,056"
+}
+
+test "a copied link opens the same puzzle, unsolved, in a friend's browser" {
+  tab = open_puzzle()
+  tab.click("Place one")
+  tab.click("Copy a link to this puzzle")
+  link = tab.copied() else panic("nothing was copied")
+  expect link.starts_with("http") and link.ends_with(tab.address())
+  expect bare_ground(open_tab(tab.address(), browser: "friend")) == "1,056"
+}

@@ -13,3 +13,5 @@
   margin: 0;
   text-align: center;
 }
+
+.share { align-self: center }

@@ -1,6 +1,9 @@
 // The screen on which a garden is packed. Its address holds the plan, so it can be sent to a
 // friend.
+import browser
 import icons { Icon }
+import router
+import widgets/toasts
 import ../puzzle { puzzle }
 import ../rules/minutes
 import ../rules/perfect { Perfect }
@@ -73,10 +76,23 @@ view Puzzle(garden: Perfect) {
           </div>
         </header>
         <Tray game={@game} fingers={@fingers}/>
+        <button class="ghost share" on.click={copy_link()}>
+          <Icon name={icons.link}/>"Copy a link to this puzzle"
+        </button>
       </section>
     </div>
     <Carried game={@game} fingers={@fingers}/>
   </div>
+}
+
+action copy_link() {
+  skip if running
+
+  if await Clipboard.write("{window.origin}{router.url}") {
+    toasts.show("Copied. Whoever opens it gets the same puzzle.", kind: :success)
+  } else {
+    toasts.show("This browser wouldn’t copy it. The page’s own address is the link.")
+  }
 }
 
 view Progress(game: puzzle) {
