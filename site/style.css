@@ -64,6 +64,9 @@ h1, h2, h3 { font-family: var(--font-heading); font-weight: 700; letter-spacing:
 .portrait { display: block; width: 100%; border-radius: 8px; background: var(--lawn) }
 
 @media (max-width: 46rem) {
+  :root { --board-height: min(19rem, 80vw) }
+  .screen { gap: 0.6rem }
+  .lede { font-size: 0.95rem; line-height: 1.35 }
   .boards { grid-template-columns: minmax(0, 1fr); gap: 0.6rem }
   .board { padding: 0.5rem 0.7rem }
 }

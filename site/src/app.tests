@@ -1,4 +1,5 @@
 import test_tabs { css, open_tab }
+import ./rules/album { Classic }
 
 with test_tabs
 
@@ -22,4 +23,26 @@ test "an unknown address leads back to the garden" {
   tab = open_tab("/compost")
   tab.click("Go back to the garden.")
   expect tab.is_visible("Refused")
+}
+
+test "the shed can be repainted" {
+  tab = open_tab("/")
+  tab.click("Repaint the bicycle shed")
+  expect tab.is_visible("The shed is now blue. Bram has resigned in protest.")
+}
+
+test "every screen fits a phone" {
+  tab = open_tab("/album")
+  tab.resize(340, 700)
+  for step in ["Sketch from 112 × 112", "Scramble it", "Album"] {
+    tab.click(step)
+    expect not tab.overflows_horizontally(css("html"))
+  }
+}
+
+test "clicking at random never breaks the page" {
+  set_time_limit(120s)
+  tab = open_tab(each("/", "/album", "/pack/{Classic.brooks.code}"))
+  tab.set_frame_rate(4)
+  tab.run_random_steps(80)
 }

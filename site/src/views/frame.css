@@ -8,3 +8,10 @@ nav a { padding: 0.4rem 0.9rem; border-radius: 2rem; color: inherit; font-weight
 nav a:hover { background: var(--lawn) }
 nav a[aria-current] { background: var(--primary); color: var(--primary-foreground) }
 .tally { margin-inline-start: 0.4rem; padding: 0.05rem 0.45rem; border-radius: 1rem; background: #8884; font-size: 0.85em }
+
+@media (max-width: 46rem) {
+  header { column-gap: 0.4rem }
+  h1 { font-size: clamp(1.05rem, 4.8vw, 1.6rem) }
+  nav { gap: 0 }
+  nav a { padding-inline: 0.55rem; font-size: 0.85rem }
+}

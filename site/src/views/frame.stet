@@ -4,11 +4,13 @@ import widgets/toasts
 import widgets/tooltips
 import ../shelf
 import ./crops { CropPatterns }
+import ./shed { Shed }
 
 pub view Frame(children: view()) {
   <div class="frame">
     <CropPatterns/>
     <header>
+      <Shed/>
       <h1>"Every Plot a Square"</h1>
       <nav>
         <a href="/" aria-current={if router.segments().is_empty() { "page" }}>

@@ -2,6 +2,7 @@
 import widgets/shortcuts
 import ./frame { Frame }
 import ./garden { Garden }
+import ./guide { Guide }
 import ./ruling { Areas, Ruling }
 import ./sketch { Sketch }
 import ./tools { Coach, PlanTools, PlotTools }
@@ -32,5 +33,6 @@ pub view Planner() at "/" in Frame {
       </section>
     </div>
     <Areas/>
+    <Guide/>
   </div>
 }
