@@ -18,7 +18,7 @@
   --green-ink: light-dark(#28692b, #9bd88f);
 
   /* The sketch and the garden fit in the window together, with their buttons. */
-  --board-height: clamp(19rem, 100dvh - 23rem, 36rem);
+  --board-height: clamp(19rem, min(100dvh - 23rem, 42vw), 36rem);
 }
 
 html, body { background: var(--desk) }
@@ -64,7 +64,7 @@ h1, h2, h3 { font-family: var(--font-heading); font-weight: 700; letter-spacing:
 .portrait { display: block; width: 100%; border-radius: 8px; background: var(--lawn) }
 
 @media (max-width: 46rem) {
-  :root { --board-height: min(19rem, 80vw) }
+  :root { --board-height: min(19rem, 72vw) }
   .screen { gap: 0.6rem }
   .lede { font-size: 0.95rem; line-height: 1.35 }
   .boards { grid-template-columns: minmax(0, 1fr); gap: 0.6rem }

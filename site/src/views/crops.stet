@@ -27,8 +27,9 @@ view Sign(name: Str, number: Str, room: F64) {
   size = min(min(room * 0.55, 17.0 + room * 0.08), room * 1.2 / F64(number.size))
 
   if room >= 56.0 {
+    name_size = max(size * 0.5, 12.0)
     <text y={size * 0.1} font-size={size}>{number}</text>
-    <text class="name" y={size * 0.75} font-size={max(size * 0.5, 12.0)}>{name}</text>
+    <text class="name" y={size * 0.2 + name_size * 1.1} font-size={name_size}>{name}</text>
   } else if size >= 7.0 {
     <text y={size * 0.35} font-size={size}>{number}</text>
   }

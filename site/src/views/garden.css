@@ -1,4 +1,4 @@
-.garden { display: block; width: 100%; margin-block: auto; max-height: calc(var(--board-height) + 1.5rem) }
+.garden { display: block; width: 100%; margin-bottom: auto; max-height: calc(var(--board-height) + 1.5rem) }
 
 .tie, .vanished { pointer-events: none }
 .tie rect { fill: #d0342c1f; stroke: #fff; stroke-width: 5 }
@@ -8,4 +8,4 @@
 .vanished text { fill: #fff; font-size: 14px; font-weight: 700; text-anchor: middle }
 
 .tape path { fill: none; stroke: var(--muted-foreground) }
-.tape text { fill: var(--foreground); font: 700 16px var(--font-heading); text-anchor: middle }
+.tape text { fill: var(--foreground); font: 700 18px var(--font-heading); text-anchor: middle }

@@ -5,7 +5,7 @@ import ../rules/minutes
 import ../workbench
 import ./crops { Bed }
 
-const frame = Box { x: 22.0, y: 40.0, width: 570.0, height: 420.0 }
+const frame = Box { x: 18.0, y: 44.0, width: 500.0, height: 446.0 }
 const slide_ms = 750.0
 
 pub view Garden() {
@@ -31,7 +31,7 @@ pub view Garden() {
 
   <svg
     class="garden"
-    viewBox="0 0 640 480"
+    viewBox="0 0 560 500"
     role="img"
     aria-label="The garden, which is {minutes.size(@solved.width, @solved.height)}"
   >

@@ -1,10 +1,10 @@
-.ruling { display: flex; flex-wrap: wrap; align-items: center; gap: 1rem; min-height: 3.5rem; --ink: var(--muted-foreground) }
+.ruling { display: flex; flex-wrap: wrap; align-items: center; justify-content: center; gap: 0.5rem 1rem; min-height: 3.5rem; --ink: var(--muted-foreground) }
 .refused { --ink: var(--red-ink) }
 .approved { --ink: var(--green-ink) }
 .ruling p, .objections { margin: 0; padding: 0; list-style: none }
-.objections li { display: inline; margin-inline-end: 0.4em }
+.objections li { display: inline-block; margin: 0 0.4em 0 0 }
 .note { color: var(--muted-foreground) }
-.ruling > div { flex: 1 1 12rem }
+.ruling > div { flex: 1 1 9rem }
 
 .areas { display: flex; flex-wrap: wrap; align-items: baseline; justify-content: center; gap: 0.6rem 0.5rem }
 .sign { color: var(--muted-foreground) }

@@ -12,7 +12,7 @@
     linear-gradient(90deg, var(--rule) 1px, transparent 1px) center / 16px 16px;
 }
 
-.sketch { position: relative; height: 100%; outline: none; user-select: none; touch-action: manipulation }
+.sketch { position: relative; container-type: size; height: 100%; outline: none; user-select: none; touch-action: manipulation }
 
 .rough {
   position: absolute;
@@ -46,14 +46,17 @@
   color: var(--red-ink);
 }
 
-/* The button is larger than the post that's drawn in it, to be easy to hit. */
+/* The button is larger than the post that's drawn in it, to be easy to hit. In a crowded sketch
+   it shrinks, so that the plots can still be picked. */
 .post {
+  --size: clamp(14px, min(75cqw / var(--columns), 75cqh / var(--rows)), 32px);
+
   position: absolute;
   z-index: 3;
   display: grid;
   place-items: center;
-  width: 30px;
-  height: 30px;
+  width: var(--size);
+  height: var(--size);
   min-height: 0;
   padding: 0;
   border-radius: 50%;
@@ -65,8 +68,8 @@
 
 .post::before {
   content: "";
-  width: 16px;
-  height: 16px;
+  width: min(16px, var(--size) * 0.65);
+  aspect-ratio: 1;
   border: 2.5px solid var(--pencil);
   border-radius: 50%;
   background: var(--paper);

@@ -7,7 +7,12 @@ import ../workbench
 
 pub view Sketch() {
   <div class="paper">
-    <div class="sketch" tabindex="-1">
+    <div
+      class="sketch"
+      tabindex="-1"
+      style.--columns={workbench.plan.columns}
+      style.--rows={workbench.plan.rows}
+    >
       for i, plot in workbench.plan.plots {
         <RoughPlot plot={plot} side={workbench.solved.squares[i].side}/>
       }

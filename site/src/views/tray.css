@@ -12,7 +12,7 @@
 
 .piece {
   flex: none;
-  width: max(2.2rem, var(--side) * var(--unit) * var(--shrink));
+  width: max(2.2rem, var(--digits) * 0.6rem, var(--side) * var(--unit) * var(--shrink));
   min-height: 0;
   aspect-ratio: 1;
   padding: 0;

@@ -27,12 +27,13 @@ pub view Tray(game: puzzle, fingers: hand) {
         aria-label="{if piece.is_placed { "Take back" } else { "Pick up" }} the {side}"
         aria-pressed={game.held == index}
         style.--side={piece.square.side}
+        style.--digits={side.size}
         style.--tilt="{(index * 5 + game.tray_order[0]) % 9 - 4}deg"
         on.pointerdown={if not piece.is_placed { fingers.grab(index, event) }}
         on.click={pick(index)}
       >
         if not piece.is_placed {
-          <Turf square={piece.square} scale={drawing_scale(game.packing) * 0.8}/>
+          <Turf square={piece.square} scale={drawing_scale(game.packing) * 0.55}/>
         }
       </button>
     }
@@ -41,7 +42,7 @@ pub view Tray(game: puzzle, fingers: hand) {
 
 // One piece by itself. Even the smallest is drawn with room for its number.
 pub view Turf(square: Square, scale: F64) {
-  size = max(F64(square.side) * scale, 44.0)
+  size = max(F64(square.side) * scale, 32.0 + 6.0 * F64(square.side.with_commas().size))
 
   <svg viewBox="0 0 {size} {size}" aria-hidden="true">
     <Bed
