@@ -55,18 +55,39 @@ pub fn rough(plan: Plan, frame: Box) -> Layout {
   Layout { walls: frame, patches }
 }
 
-// The fences on their way from one layout to another, as `progress` goes from 0 to 1. A new plot
-// opens out from a point.
+// The fences on their way from one layout to another, as `progress` goes from 0 to 1.
 pub fn between(from: Layout, to: Layout, progress: F64) -> Layout {
   patches = to.patches.map(patch => {
-    (x, y) = patch.box.middle()
-    earlier = from.patches.first_where(other => other.owner == patch.owner)
-    start = earlier?.box else Box { x, y, width: 0.0, height: 0.0 }
+    start = from.box_of(patch.owner) else origin(patch.box, from, to)
     Patch { owner: patch.owner, box: start.toward(patch.box, progress) }
   })
 
   Layout { walls: from.walls.toward(to.walls, progress), patches }
 }
+
+fn Layout.box_of(self, owner: Owner) -> Box? {
+  @patches.first_where(patch => patch.owner == owner)?.box
+}
+
+// A plot that has been split off is level with its twin, and opens out from that twin's far fence.
+// Any other new plot opens out from a point.
+fn origin(box: Box, from: Layout, to: Layout) -> Box {
+  for twin in to.patches {
+    was = from.box_of(twin.owner) else continue
+    if is_at(box, twin.box.right(), twin.box.y) and box.height == twin.box.height {
+      return Box { ..was, x: was.right(), width: 0.0 }
+    }
+
+    if is_at(box, twin.box.x, twin.box.bottom()) and box.width == twin.box.width {
+      return Box { ..was, y: was.bottom(), height: 0.0 }
+    }
+  }
+
+  (x, y) = box.middle()
+  Box { x, y, width: 0.0, height: 0.0 }
+}
+
+fn is_at(box: Box, x: F64, y: F64) -> Bool { (box.x - x).hypot(box.y - y) < 0.001 }
 
 fn Box.toward(self, end: Box, progress: F64) -> Box {
   Box {

@@ -15,3 +15,12 @@ test "neighbors keep their shared fence as it slides" {
   expect halfway.patches[0].box == Box { x: 0.0, y: 0.0, width: 25.0, height: 20.0 }
   expect halfway.patches[1].box == Box { x: 25.0, y: 0.0, width: 35.0, height: 40.0 }
 }
+
+test "a split leaves no bare ground as its fence slides in" {
+  frame = Box { x: 0.0, y: 0.0, width: 40.0, height: 40.0 }
+  whole = fitted(1, 1, survey(drawn(["A"])).squares, frame)
+  beside = between(whole, fitted(2, 1, survey(drawn(["AB"])).squares, frame), 0.5)
+  expect beside.patches[1].box == Box { x: 30.0, y: 5.0, width: 10.0, height: 30.0 }
+  below = between(whole, fitted(1, 2, survey(drawn(["A", "B"])).squares, frame), 0.5)
+  expect below.patches[1].box == Box { x: 5.0, y: 30.0, width: 30.0, height: 10.0 }
+}
