@@ -23,6 +23,8 @@ pub type Packing {
   claim @pieces.sum(piece => piece.square.side * piece.square.side) == @width * @height
 
 pub fn Packing.new(garden: Perfect) -> Packing {
+  claim (result.width, result.height) == (garden.solved.width, garden.solved.height)
+  claim result.pieces.map(piece => piece.square) == garden.solved.squares
   claim every piece in result.pieces { not piece.is_placed }
 
   solved = garden.solved
@@ -77,6 +79,7 @@ pub fn Packing.bare_ground(self) -> Int {
 }
 
 pub fn Packing.is_finished(self) -> Bool {
+  claim result == every piece in @pieces { piece.is_placed }
   claim if result { @bare_ground() == 0 }
 
   @pieces.all(piece => piece.is_placed)

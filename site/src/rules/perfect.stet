@@ -8,6 +8,7 @@ pub type Perfect { pub readonly solved: Survey }
 
 pub fn Perfect.of(solved: Survey) -> Perfect? {
   claim (result is not none) == (solved.squares.size > 1 and is_perfect(solved.squares))
+  claim if result is some(garden) { garden.solved == solved }
 
   if judge(solved.squares).outcome != :approved { return none }
   Perfect { solved }
