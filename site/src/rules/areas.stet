@@ -16,11 +16,6 @@ pub proof fn areas_add_up(plan: Plan, uprights: [Int], levels: [Int]) {
     == gap(uprights, 0, plan.columns) * gap(levels, 0, plan.rows)
 
   sweep_down(plan, uprights, levels, plan.rows)
-  sum_same(
-    plan.plots,
-    plot => area(plot, uprights, levels),
-    plot => area_above(plot, uprights, levels, plan.rows),
-  )
 }
 
 // How much of row y the plot has, to the left of upright fence x.
@@ -40,8 +35,6 @@ proof fn sweep_across(plan: Plan, uprights: [Int], x: Int, y: Int) {
   if x > 0 {
     sweep_across(plan, uprights, x - 1, y)
     add_cell(plan.plots, uprights, x - 1, y)
-  } else {
-    sum_bounds(plan.plots, plot => width_before(plot, uprights, x, y), 0, 0)
   }
 }
 
@@ -54,8 +47,6 @@ proof fn sweep_down(plan: Plan, uprights: [Int], levels: [Int], y: Int) {
     sweep_down(plan, uprights, levels, y - 1)
     sweep_across(plan, uprights, plan.columns, y - 1)
     add_row(plan.plots, uprights, levels, plan.columns, y - 1)
-  } else {
-    sum_bounds(plan.plots, plot => area_above(plot, uprights, levels, y), 0, 0)
   }
 }
 
@@ -79,6 +70,8 @@ proof fn add_row(plots: [Plot], uprights: [Int], levels: [Int], columns: Int, y:
 
   if plots.last() is some(plot) {
     add_row(plots[..plots.size - 1], uprights, levels, columns, y)
+
+    // One plot gains a strip that's as wide as it is, if it's in this row.
     prove area_above(plot, uprights, levels, y + 1)
       == area_above(plot, uprights, levels, y)
         + width_before(plot, uprights, columns, y) * gap(levels, y, y + 1)
