@@ -76,11 +76,22 @@
   transition: scale 0.15s;
 }
 
-.advised::before { background: var(--gold); scale: 1.35; animation: beckon 1.3s ease-out infinite }
+.advised::before { background: var(--gold); scale: 1.35 }
+
+.advised::after {
+  content: "";
+  position: absolute;
+  inset: 0;
+  z-index: -1;
+  border-radius: 50%;
+  background: var(--gold);
+  animation: beckon 1.3s ease-out infinite;
+  pointer-events: none;
+}
 
 @keyframes beckon {
-  from { box-shadow: 0 0 0 0 var(--gold) }
-  to { box-shadow: 0 0 0 12px transparent }
+  from { transform: scale(0.6) }
+  to { transform: scale(1.8); opacity: 0 }
 }
 
 .swing { display: none; position: absolute; z-index: 2; width: 100%; height: 100%; overflow: visible; pointer-events: none }
