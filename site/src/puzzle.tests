@@ -69,7 +69,7 @@ test "a piece is placed by two clicks, and taken back by one" {
   tab = open_puzzle()
   tab.click("Pick up the 10")
   click_at(tab, 27.0, 26.0)
-  expect bare_ground(tab) == "956"
+  expect bare_ground(tab) == "956" and tab.texts(css(".placed text")) == ["10", "Greta"]
   expect tab.attribute(css(".placed"), "transform") == "translate(348.48 333.33)"
   click_at(tab, 27.0, 26.0)
   expect bare_ground(tab) == "1,056"

@@ -26,6 +26,7 @@ test "approved plans go in, newest first, and outlast a reload" {
   tab.reload()
   expect own_gardens(tab) == ["57 × 55", "65 × 47"]
   expect tab.texts(css(".tally")) == ["2"] and tab.texts(css(".won b")) == ["Peace at last"]
+  expect tab.texts(css(`.own [data-owner="Hugo"] text`)) == ["30", "Hugo", "24", "Hugo"]
   expect tab.is_visible(role(:img, "Squares with sides of 23, 17, 25, 3, 22, 6, 11, 24, 5, 19"))
 }
 

@@ -68,7 +68,7 @@ pub view Garden() {
 
 // The committee's red tape, round a plot that's the same size as another.
 view TieMark(box: Box) {
-  <g class="tie" transform="translate({box.x} {box.y})">
+  <g class="tie" transform="translate({box.x.to_fixed(2)} {box.y.to_fixed(2)})">
     <rect width={box.width} height={box.height}/>
     <rect class="stripes" width={box.width} height={box.height}/>
   </g>
@@ -77,7 +77,7 @@ view TieMark(box: Box) {
 view VanishedMark(patch: Patch) {
   (x, y) = patch.box.middle()
 
-  <g class="vanished" transform="translate({x} {y})">
+  <g class="vanished" transform="translate({x.to_fixed(2)} {y.to_fixed(2)})">
     <circle r="12"/>
     <text y="5">{gardeners.initial(patch.owner)}</text>
   </g>

@@ -55,3 +55,22 @@ test "nothing slides for someone who has asked for less motion" {
   wait(50ms)
   expect measure(tab, "Ada", 101.0) == (0, 0, 42, 42)
 }
+
+fn transforms(tab: BrowserTab, selectors: [Str]) -> List<Text?> {
+  selectors.map(selector => tab.attribute(css(selector), "transform"))
+}
+
+test "the red tape goes round the plots that tie" {
+  tab = open_tab("/")
+  wait(1s)
+  expect transforms(tab, [".tie:has(+ .tie)", ".tie + .tie"])
+    == transforms(tab, [`.bed[data-owner="Dev"]`, `.bed[data-owner="Edith"]`])
+}
+
+test "a vanished plot is marked at the point where it closed up" {
+  tab = open_tab("/")
+  tab.click("Flip the junction above Hugo and Ines")
+  wait(1s)
+  expect measure(tab, "Femi", 10.0) == (3, 3, 0, 0)
+  expect transforms(tab, [".vanished"]) == transforms(tab, [`.bed[data-owner="Femi"]`])
+}

@@ -1,4 +1,4 @@
-import test_tabs { css, open_tab }
+import test_tabs { BrowserTab, css, open_tab }
 import ../steps { first_cure, garden_size, sides, stamp }
 
 with test_tabs
@@ -9,6 +9,7 @@ test "one flip gets the opening plan approved" {
   tab.click(first_cure)
   expect (stamp(tab), garden_size(tab)) == ("Approved", "65 × 47")
   expect sides(tab) == "23 17 25 3 22 6 11 24 5 19"
+  expect tab.is_visible("All 10 plots are square, and no two are alike.")
   expect tab.count(css(".offender")) == 0 and tab.count(css(".tie")) == 0
 }
 
@@ -51,10 +52,25 @@ test "a flip can be undone and redone" {
   expect garden_size(tab) == "65 × 47"
 }
 
-test "a post is drawn at its junction, and shows the fence that it would move" {
+test "a post shows the fence that it would move" {
   tab = open_tab("/")
   post = `[aria-label="Flip the junction above Ada and Bram"]`
   expect tab.attribute(css("{post} + .swing .before"), "y2") == "40%"
   expect tab.attribute(css("{post} + .swing .after"), "x1") == "0%"
   expect tab.attribute(css("{post} + .swing .after"), "y1") == "40%"
+}
+
+// The fence numbers at a target's left, top, right and bottom. The opening plan is 6 by 5.
+fn fences_round(tab: BrowserTab, target: Str) -> List<F64> {
+  (sketch, box) = (tab.bounding_box(css(".sketch")), tab.bounding_box(target))
+  (x, y) = (box.x - sketch.x, box.y - sketch.y)
+  (column, row) = (sketch.width / 6.0, sketch.height / 5.0)
+  [x / column, y / row, (x + box.width) / column, (y + box.height) / row].map(at => at.round())
+}
+
+test "plots and posts are drawn where the plan has them" {
+  tab = open_tab("/")
+  expect fences_round(tab, "Femi’s plot, with sides of 13") == [1.0, 2.0, 3.0, 3.0]
+  expect fences_round(tab, "Edith’s plot, with sides of 15") == [5.0, 1.0, 6.0, 4.0]
+  expect fences_round(tab, first_cure) == [6.0, 4.0, 6.0, 4.0]
 }
