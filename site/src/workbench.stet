@@ -36,6 +36,8 @@ pub fn flip(junction: Junction) {
 pub fn choose(owner: Owner) { @last_chosen = owner }
 
 pub fn split(run: Run) {
+  // The newcomer may be a gardener who was chosen and removed, and mustn't take the choice back.
+  @last_chosen = @chosen
   match edits.split(@plan, @chosen, run) {
     some(next) => change_to(next)
     none => toasts.show("All {max_plots} gardeners have a plot already.")

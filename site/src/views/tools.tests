@@ -61,3 +61,9 @@ test "the keys do what the buttons do" {
   tab.press("ctrl+shift+z")
   expect sides(tab) == "1 1"
 }
+
+test "a split keeps the choice where it is, even if it brings a removed gardener back" {
+  tab = open_tab("/")
+  for step in ["Remove", "Split down"] { tab.click(step) }
+  expect tab.texts(css(".whose")) == ["Bram’s plot"]
+}
