@@ -21,6 +21,8 @@ pub type Packing {
   }
   // The pieces have exactly the garden's area, so any way of placing them all fills it.
   claim @pieces.sum(piece => piece.square.side * piece.square.side) == @width * @height
+  // Nobody has two pieces, so a piece can be looked up by its owner.
+  claim @pieces.all_distinct(piece => piece.square.owner)
 
 pub fn Packing.new(garden: Perfect) -> Packing {
   claim (result.width, result.height) == (garden.solved.width, garden.solved.height)

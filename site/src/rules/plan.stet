@@ -16,6 +16,8 @@ pub type Plan { pub readonly columns: Int, pub readonly rows: Int, pub readonly 
   claim every y in 0..@rows {
     every x in 0..@columns { @plots.count(plot => plot.covers(x, y)) == 1 }
   }
+  // Nobody has two plots, so a plot can be looked up by its owner.
+  claim @plots.all_distinct(plot => plot.owner)
 
 pub fn Plot.is_within(self, columns: Int, rows: Int) -> Bool {
   0 <= @left < @right <= columns and 0 <= @top < @bottom <= rows
@@ -38,6 +40,9 @@ pub fn Plan.undivided() -> Plan {
 // Makes a plan from plots drawn at any scale, of which only the order of the fences is kept. It's
 // none unless they fill a rectangle, have different owners, and no two fences cross or line up.
 pub fn Plan.of(drawn: [Plot]) -> Plan? {
+  // Everybody keeps their plot, and their place in the list.
+  claim if result is some(plan) { owners(plan.plots) == owners(drawn) }
+
   if not (1 <= drawn.size <= max_plots) { return none }
   if Set.of(drawn.map(plot => plot.owner)).size != drawn.size { return none }
 
@@ -52,7 +57,15 @@ pub fn Plan.of(drawn: [Plot]) -> Plan? {
   Plan { columns, rows, plots }
 }
 
-pub fn Plan.plot_of(self, owner: Owner) -> Plot? { @plots.first_where(plot => plot.owner == owner) }
+pub fn Plan.plot_of(self, owner: Owner) -> Plot? {
+  claim every plot: Plot {
+    (result == plot) == (@plots.has(plot) and plot.owner == owner)
+  }
+
+  @plots.first_where(plot => plot.owner == owner)
+}
+
+pub spec fn owners(plots: [Plot]) -> [Owner] { plots.map(plot => plot.owner) }
 
 // Sorts the positions, and drops any that are repeated.
 fn in_order(positions: [Int]) -> List<Int> {

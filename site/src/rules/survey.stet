@@ -24,6 +24,7 @@ pub type Survey {
       and @squares[i].side == areas.gap(@uprights, plot.left, plot.right).abs()
       and @squares[i].side == areas.gap(@levels, plot.top, plot.bottom).abs()
   }
+  claim @squares.all_distinct(square => square.owner)
   // No smaller whole numbers would fit.
   claim every divisor: Int {
     if divisor > 1 {
