@@ -1,5 +1,5 @@
 // Helps a player to put pieces down. All of it goes through `Packing.place`, which has the rules.
-import ./packing { Packing }
+import ./packing { Packing, Piece }
 import ./square { Square }
 import ./survey { Survey }
 
@@ -38,6 +38,24 @@ pub fn place_one(edit packing: Packing, answer: Survey) {
 
 // Places the square's owner's piece where the square is. Returns false if it can't.
 pub fn put_down(edit packing: Packing, square: Square) -> Bool {
+  // No other gardener's piece moves, and no piece changes its size.
+  claim (packing.width, packing.height, packing.pieces.size)
+    == old (packing.width, packing.height, packing.pieces.size)
+  claim every i, piece in old packing.pieces {
+    packing.pieces[i]
+      == if result and piece.square.owner == square.owner {
+        Piece { square: Square { ..square, side: piece.square.side }, is_placed: true }
+      } else {
+        piece
+      }
+  }
+
+  // The owner's piece goes down whenever there's room for it.
+  claim result == any i, piece in old packing.pieces {
+    piece.square.owner == square.owner
+      and (old packing).has_room(i, Square { ..square, side: piece.square.side })
+  }
+
   index = packing.pieces.find_where(piece => piece.square.owner == square.owner) else return false
   packing.place(index, square.x, square.y)
 }

@@ -48,3 +48,10 @@ test "help finishes the puzzle from any muddle" (moves: List<(u8, u8, u8)>) {
   for _ in 0..9 { place_one(edit packing, survey(nine_squares())) }
   expect packing.is_finished()
 }
+
+test "a square that's put down only says whose piece goes where" {
+  var packing = empty_packing()
+  expect not put_down(edit packing, Square { owner: 20, x: 0, y: 0, side: 1 })
+  expect put_down(edit packing, Square { owner: 1, x: 2, y: 3, side: 1 })
+  expect packing.placed() == [Square { owner: 1, x: 2, y: 3, side: 15 }]
+}

@@ -21,6 +21,7 @@ pub type Packing {
   }
   // The pieces have exactly the garden's area, so any way of placing them all fills it.
   claim @pieces.sum(piece => piece.square.side * piece.square.side) == @width * @height
+  claim every piece in @pieces { piece.square.side > 0 }
   // Nobody has two pieces, so a piece can be looked up by its owner.
   claim @pieces.all_distinct(piece => piece.square.owner)
 
@@ -39,6 +40,7 @@ pub fn Packing.new(garden: Perfect) -> Packing {
 pub fn Packing.place(edit self, index: Int, x: Int, y: Int) -> Bool {
   require 0 <= index < @pieces.size
   spec moved = Square { ..old @pieces[index].square, x, y }
+  claim (@width, @height) == old (@width, @height)
   claim result
     == (moved.is_inside(@width, @height) and every i, piece in old @pieces {
       i == index or not piece.is_placed or piece.square.is_clear_of(moved)
@@ -58,6 +60,9 @@ pub fn Packing.place(edit self, index: Int, x: Int, y: Int) -> Bool {
 
 pub fn Packing.take_back(edit self, index: Int) {
   require 0 <= index < @pieces.size
+  claim (@width, @height) == old (@width, @height)
+  claim @pieces
+    == (old @pieces).with_item_at(index, Piece { ..old @pieces[index], is_placed: false })
 
   @pieces[index].is_placed = false
 }
@@ -72,17 +77,25 @@ pub fn Packing.has_room(self, index: Int, square: Square) -> Bool {
 }
 
 pub fn Packing.placed(self) -> List<Square> {
+  claim every square: Square {
+    result.has(square) == @pieces.has(Piece { square, is_placed: true })
+  }
+
   @pieces.filter(piece => piece.is_placed).map(piece => piece.square)
 }
 
 pub fn Packing.bare_ground(self) -> Int {
+  // There's just as much as the loose pieces would cover, and so none once they're all placed.
+  claim result
+    == @pieces.sum(piece => if piece.is_placed { 0 } else { piece.square.side * piece.square.side })
+  claim (result == 0) == every piece in @pieces { piece.is_placed }
+
   @width * @height
     - @pieces.sum(piece => if piece.is_placed { piece.square.side * piece.square.side } else { 0 })
 }
 
 pub fn Packing.is_finished(self) -> Bool {
   claim result == every piece in @pieces { piece.is_placed }
-  claim if result { @bare_ground() == 0 }
 
   @pieces.all(piece => piece.is_placed)
 }
