@@ -7,6 +7,8 @@ pub data Solution { numerators: List<Int>, denominator: Int }
 // elimination, in which every division is exact and every entry is a minor of the original. It
 // never swaps rows, so the leading minors mustn't be zero, and a garden's never are.
 pub fn solve(take rows: List<List<Int>>) -> Solution {
+  claim result.numerators.size == (old rows).size
+
   count = rows.size
   var last_pivot = 1
   for step in 0..count {

@@ -4,6 +4,7 @@ import ./areas
 import ./equations { common_factor }
 import ./plan { Plan, Plot }
 import ./square { Square }
+import ./tiling { are_fenced, is_tiling, spans }
 
 // `uprights` has each upright fence's distance from the left wall, and `levels` has each level
 // fence's distance from the top wall.
@@ -17,14 +18,13 @@ pub type Survey {
 }
   // The plots' areas add up to the garden's.
   claim @squares.sum(square => square.side * square.side) == @width * @height
-  // Each plot of the plan has a square of its own, and both ways across it are that square's side.
-  claim @squares.size == @plan.plots.size
-  claim every i, plot in @plan.plots {
-    @squares[i].owner == plot.owner
-      and @squares[i].side == areas.gap(@uprights, plot.left, plot.right).abs()
-      and @squares[i].side == areas.gap(@levels, plot.top, plot.bottom).abs()
-  }
+  // The width and the height are where the far walls stand, and each square is where its fences
+  // are.
+  claim spans(@uprights, @plan.columns, @width) and spans(@levels, @plan.rows, @height)
+  claim are_fenced(@squares, @plan.plots, @uprights, @levels)
   claim @squares.all_distinct(square => square.owner)
+  // The squares fill the garden, with no gap and no overlap, and none sticks out.
+  claim is_tiling(@squares, @width, @height)
   // No smaller whole numbers would fit.
   claim every divisor: Int {
     if divisor > 1 {
@@ -46,9 +46,11 @@ pub fn survey(plan: Plan) -> Survey {
   squares = plan.plots.map(plot => square_of(plot, uprights, levels))
 
   if not plan.plots.all(plot => is_square(plot, uprights, levels)) { panic("a plot isn't square") }
+  if width <= 0 or height <= 0 { panic("the walls are the wrong way round") }
   if common_factor(squares.map(square => square.side)) != 1 { panic("the sides could be smaller") }
 
   proof areas.areas_add_up(plan, uprights, levels)
+  proof tiling.squares_tile(plan, uprights, levels, squares, width, height)
   Survey { plan, uprights, levels, width, height, squares }
 }
 
@@ -67,6 +69,8 @@ pub fn Survey.is_inside_out(self, plot: Plot) -> Bool { @levels[plot.bottom] < @
 // up to those of the plots below, and along the bottom wall they add up to the garden's width,
 // which we call 1 for now. These are Kirchhoff's equations, with a resistor for each plot.
 fn place_levels(plan: Plan) -> List<Int> {
+  claim result.size == plan.rows + 1 and result[0] == 0
+
   var rows = List.filled(plan.rows + 1, List.filled(plan.rows + 2, 0))
   for plot in plan.plots {
     rows[plot.top][plot.top] += 1
@@ -85,6 +89,8 @@ fn place_levels(plan: Plan) -> List<Int> {
 
 // Each plot's right fence is one side's length from its left fence.
 fn place_uprights(plan: Plan, levels: [Int]) -> List<Int> {
+  claim result.size == plan.columns + 1 and result[0] == 0
+
   var uprights = List.filled(plan.columns + 1, 0)
   for plot in plan.plots.sorted_by(plot => plot.left) {
     uprights[plot.right] = uprights[plot.left] + span(levels, plot.top, plot.bottom)

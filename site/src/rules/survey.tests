@@ -24,6 +24,8 @@ test "a plot whose fences pass each other is still a square" {
   solved = survey(plan)
   expect plan.plots.filter(plot => solved.is_inside_out(plot)).map(plot => plot.owner) == [4]
   expect measures(plan) == (11, 13, [4, 7, 6, 5, 1, 4])
+  expect solved.squares.map(square => (square.x, square.y))
+    == [(0, 0), (4, 0), (5, 7), (0, 8), (4, 7), (0, 4)]
 }
 
 fn check_survey(plan: Plan) {
