@@ -69,6 +69,11 @@ pub fn Packing.take_back(edit self, index: Int) {
 
 // Whether the square could go down, if the piece at `index` were out of the way.
 pub fn Packing.has_room(self, index: Int, square: Square) -> Bool {
+  claim result
+    == (square.is_inside(@width, @height) and every i, piece in @pieces {
+      i == index or not piece.is_placed or piece.square.is_clear_of(square)
+    })
+
   for i, piece in @pieces {
     if i != index and piece.is_placed and not piece.square.is_clear_of(square) { return false }
   }

@@ -55,6 +55,42 @@ pub proof fn squares_tile(
   }
 }
 
+// So squares that haven't vanished keep the puzzle's two rules.
+pub proof fn tile_is_inside(squares: [Square], width: Int, height: Int, square: Square) {
+  require is_tiling(squares, width, height) and squares.has(square) and square.side > 0
+  claim square.is_inside(width, height)
+
+  // If any of it stuck out, one of these units would.
+  covered_is_inside(squares, width, height, square, square.x, square.y)
+  covered_is_inside(squares, width, height, square, max(square.x, width), square.y)
+  covered_is_inside(squares, width, height, square, square.x, max(square.y, height))
+}
+
+proof fn covered_is_inside(
+  squares: [Square],
+  width: Int,
+  height: Int,
+  square: Square,
+  x: Int,
+  y: Int,
+) {
+  require is_tiling(squares, width, height) and squares.has(square)
+  claim if square.covers(x, y) { 0 <= x < width and 0 <= y < height }
+
+  prove if square.covers(x, y) { squares.count(other => other.covers(x, y)) > 0 }
+}
+
+pub proof fn tiles_are_clear(squares: [Square], width: Int, height: Int, i: Int, j: Int) {
+  require is_tiling(squares, width, height)
+  require 0 <= i < squares.size and 0 <= j < squares.size and i != j
+  require squares[i].side > 0 and squares[j].side > 0
+  claim squares[i].is_clear_of(squares[j])
+
+  (x, y) = (max(squares[i].x, squares[j].x), max(squares[i].y, squares[j].y))
+  prove squares.count(square => square.covers(x, y)) <= 1
+  prove not (squares[i].covers(x, y) and squares[j].covers(x, y))
+}
+
 // Puts each fence at 0 if it's before the unit that starts at `position`, and at 1 if it's after.
 spec fn squeezed(fences: [Int], position: Int) -> [Int] {
   fences.map(fence => if fence > position { 1 } else { 0 })
