@@ -1,5 +1,6 @@
 // A plan says who borders whom, and nothing about lengths. Its upright fences are numbered from
 // left to right and its level fences from top to bottom, and a plot names the four around it.
+import ./numbering { are_numbered, is_order_of, is_rising }
 
 // There is one gardener for each letter of the alphabet.
 pub const max_plots = 26
@@ -16,6 +17,9 @@ pub type Plan { pub readonly columns: Int, pub readonly rows: Int, pub readonly 
   claim every y in 0..@rows {
     every x in 0..@columns { @plots.count(plot => plot.covers(x, y)) == 1 }
   }
+  // Each fence adds one plot, and no number is skipped.
+  claim @plots.size == @columns + @rows - 1
+  claim are_numbered(uprights_of(@plots), @columns) and are_numbered(levels_of(@plots), @rows)
   // Nobody has two plots, so a plot can be looked up by its owner.
   claim @plots.all_distinct(plot => plot.owner)
 
@@ -43,6 +47,11 @@ pub fn Plan.of(drawn: [Plot]) -> Plan? {
   // Everybody keeps their plot, and their place in the list.
   claim if result is some(plan) { owners(plan.plots) == owners(drawn) }
 
+  // Every plan is accepted, just as it is.
+  claim every plan: Plan {
+    if plan.plots == drawn { result == plan }
+  }
+
   if not (1 <= drawn.size <= max_plots) { return none }
   if Set.of(drawn.map(plot => plot.owner)).size != drawn.size { return none }
 
@@ -50,6 +59,11 @@ pub fn Plan.of(drawn: [Plot]) -> Plan? {
   levels = in_order(drawn.map(plot => plot.top) + drawn.map(plot => plot.bottom))
   (columns, rows) = (uprights.size - 1, levels.size - 1)
   plots = drawn.map(plot => renumbered(plot, uprights, levels))
+
+  prove owners(plots) == owners(drawn)
+  proof numbering.by_order(uprights_of(plots), uprights_of(drawn), uprights)
+  proof numbering.by_order(levels_of(plots), levels_of(drawn), levels)
+  proof same_fences(plots, drawn)
 
   // Each fence adds one plot. Any more means that fences cross, or that two share a number.
   if columns < 1 or rows < 1 or plots.size != columns + rows - 1 { return none }
@@ -67,10 +81,39 @@ pub fn Plan.plot_of(self, owner: Owner) -> Plot? {
 
 pub spec fn owners(plots: [Plot]) -> [Owner] { plots.map(plot => plot.owner) }
 
+spec fn uprights_of(plots: [Plot]) -> [Int] {
+  plots.map(plot => plot.left) + plots.map(plot => plot.right)
+}
+
+spec fn levels_of(plots: [Plot]) -> [Int] {
+  plots.map(plot => plot.top) + plots.map(plot => plot.bottom)
+}
+
+proof fn same_fences(a: [Plot], b: [Plot]) {
+  require owners(a) == owners(b)
+  claim if uprights_of(a) == uprights_of(b) and levels_of(a) == levels_of(b) { a == b } by {
+    prove every i, plot in b { a[i] == plot } by {
+      prove owners(a)[i] == owners(b)[i]
+      prove uprights_of(a)[i] == uprights_of(b)[i]
+      prove levels_of(a)[i] == levels_of(b)[i]
+      prove uprights_of(a)[b.size + i] == uprights_of(b)[b.size + i]
+      prove levels_of(a)[b.size + i] == levels_of(b)[b.size + i]
+    }
+  }
+}
+
 // Sorts the positions, and drops any that are repeated.
 fn in_order(positions: [Int]) -> List<Int> {
+  claim is_order_of(result, positions)
+
   var distinct = List<Int>()
-  for position in positions.sorted() {
+  sorted = positions.sorted()
+  for at, position in sorted {
+    invariant is_rising(distinct)
+    invariant distinct.last() == sorted[..at].last()
+    invariant every earlier in sorted[..at] { distinct.has(earlier) }
+    invariant every earlier in distinct { sorted[..at].has(earlier) }
+
     if distinct.last() != position { distinct.push(position) }
   }
 
@@ -80,23 +123,24 @@ fn in_order(positions: [Int]) -> List<Int> {
 fn renumbered(plot: Plot, uprights: [Int], levels: [Int]) -> Plot {
   Plot {
     owner: plot.owner,
-    left: uprights.partition_point(x => x < plot.left),
-    top: levels.partition_point(y => y < plot.top),
-    right: uprights.partition_point(x => x < plot.right),
-    bottom: levels.partition_point(y => y < plot.bottom),
+    left: number_of(plot.left, uprights),
+    top: number_of(plot.top, levels),
+    right: number_of(plot.right, uprights),
+    bottom: number_of(plot.bottom, levels),
   }
 }
 
-fn fills(plots: [Plot], columns: Int, rows: Int) -> Bool {
-  claim if result {
-    every plot in plots { plot.is_within(columns, rows) }
-  }
+fn number_of(position: Int, ordered: [Int]) -> Int {
+  claim if is_rising(ordered) and ordered.has(position) { ordered.get(result) == position }
 
-  claim if result {
-    every y in 0..rows {
+  ordered.partition_point(other => other < position)
+}
+
+fn fills(plots: [Plot], columns: Int, rows: Int) -> Bool {
+  claim result
+    == ((every plot in plots { plot.is_within(columns, rows) }) and every y in 0..rows {
       every x in 0..columns { plots.count(plot => plot.covers(x, y)) == 1 }
-    }
-  }
+    })
 
   if not plots.all(plot => plot.is_within(columns, rows)) { return false }
   for y in 0..rows {

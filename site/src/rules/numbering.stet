@@ -1,0 +1,60 @@
+// Proves that numbering fences by their order skips no number, and that doing it again changes
+// nothing. None of this is in the built page.
+
+// The fences have every number from 0 to `last`, and no other.
+pub spec fn are_numbered(fences: [Int], last: Int) -> Bool {
+  (every fence in fences { 0 <= fence <= last }) and every number in 0..=last { fences.has(number) }
+}
+
+pub spec fn is_rising(positions: [Int]) -> Bool {
+  every j in 0..positions.size {
+    every i in 0..j { positions[i] < positions[j] }
+  }
+}
+
+// `ordered` has each of the positions once, from least to greatest.
+pub spec fn is_order_of(ordered: [Int], positions: [Int]) -> Bool {
+  is_rising(ordered)
+    and (every position in positions { ordered.has(position) })
+    and every position in ordered { positions.has(position) }
+}
+
+// Each of `numbers` says where one of the positions comes in their order.
+pub proof fn by_order(numbers: [Int], positions: [Int], ordered: [Int]) {
+  require is_order_of(ordered, positions) and numbers.size == positions.size > 0
+  require every i, number in numbers { ordered.get(number) == positions[i] }
+  claim are_numbered(numbers, ordered.size - 1)
+  claim every last: Int {
+    if are_numbered(positions, last) { numbers == positions and last == ordered.size - 1 }
+  }
+
+  prove every number in 0..ordered.size { numbers.has(number) } by {
+    prove positions.has(ordered[number])
+    prove numbers[positions.find(ordered[number]) else 0] == number
+  }
+
+  prove every last: Int {
+    if are_numbered(positions, last) { numbers == positions and last == ordered.size - 1 }
+  } by {
+    prove last >= positions[0]
+    counts_up(ordered, positions, last)
+    prove every i, number in numbers { number == positions[i] }
+  }
+}
+
+proof fn counts_up(ordered: [Int], fences: [Int], last: Int) {
+  require last >= 0 and are_numbered(fences, last) and is_order_of(ordered, fences)
+  claim ordered.size == last + 1 and every i, number in ordered { number == i }
+
+  // Each number is somewhere, and can't be anywhere but just after the one before it.
+  prove every number in 0..=last { number < ordered.size and ordered[number] == number } by {
+    prove fences.has(number)
+    prove ordered.has(number)
+    at = ordered.find(number) else 0
+    prove at >= number
+    prove fences.has(ordered[number])
+    prove ordered[number] >= number
+  }
+
+  prove if ordered.size > last + 1 { fences.has(ordered[last + 1]) }
+}
