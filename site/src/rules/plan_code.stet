@@ -1,20 +1,65 @@
 // Writes a plan as a short word, for saving and for links. Each plot takes five characters: its
 // gardener's initial, and its four fences in base 36.
-import ./gardeners
 import ./plan { Owner, Plan, Plot }
 
-pub fn write(plan: Plan) -> Text { plan.plots.map(write_plot).join("") }
+pub fn write(plan: Plan) -> Text {
+  claim spells(result.bytes, plan.plots)
+
+  var code = ""
+  for done, plot in plan.plots {
+    invariant spells(code.bytes, plan.plots[..done])
+
+    code.push(Ascii('A' + plot.owner))
+    code.push(digit(plot.left))
+    code.push(digit(plot.top))
+    code.push(digit(plot.right))
+    code.push(digit(plot.bottom))
+  }
+
+  code
+}
 
 // It's none for anything that isn't a plan, since a link can hold any text at all.
 pub fn read(code: Str) -> Plan? {
+  // Whatever `write` gave is read back as the same plan.
+  claim every plan: Plan {
+    if spells(code.bytes, plan.plots) { result == plan }
+  }
+
+  // Anything that's read is a whole code, with nothing left over.
+  claim if result is some(plan) { code.size == 5 * plan.plots.size }
+
+  if code.size % 5 != 0 { return none }
   var plots = List<Plot>()
-  for word in code.bytes.chunks(5) { plots.push(try read_plot(word)) }
+  for done in 0..code.size / 5 {
+    invariant plots.size == done
+    invariant every plan: Plan {
+      if spells(code.bytes, plan.plots) { plots == plan.plots[..done] }
+    }
+
+    plots.push(try read_plot(code.bytes[5 * done..5 * done + 5]))
+  }
+
   Plan.of(plots)
 }
 
-fn write_plot(plot: Plot) -> Text {
-  fences = [plot.left, plot.top, plot.right, plot.bottom]
-  gardeners.initial(plot.owner) + fences.map(fence => fence.to_radix(36)).join("")
+pub proof fn reads_back(plan: Plan) { claim read(write(plan)) == plan }
+
+pub spec fn spells(code: [u8], plots: [Plot]) -> Bool {
+  code.size == 5 * plots.size and every i, plot in plots {
+    code[5 * i] == 'A' + plot.owner
+      and code[5 * i + 1].to_digit(36) == plot.left
+      and code[5 * i + 2].to_digit(36) == plot.top
+      and code[5 * i + 3].to_digit(36) == plot.right
+      and code[5 * i + 4].to_digit(36) == plot.bottom
+  }
+}
+
+fn digit(fence: Int) -> Ascii {
+  require 0 <= fence < 36
+  claim result.to_digit(36) == fence
+
+  Ascii(if fence < 10 { '0' + fence } else { 'a' + fence - 10 })
 }
 
 fn read_plot(word: [u8]) -> Plot? {

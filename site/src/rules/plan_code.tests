@@ -1,7 +1,14 @@
+import ./album { Classic }
 import ./plan { max_plots }
 import ./samples { drawn, stirred }
 
 expect write(drawn(["AB", "CB"])) == "A0011B1022C0112"
+
+// A half-done puzzle is saved under its code, so a plan's spelling mustn't change.
+test "a code is spelled as it always was" {
+  classic = Classic.all[each(0, 1)]
+  expect classic.garden().code() == classic.code
+}
 
 test "a plan reads back as it was written" {
   plan = stirred(each(0..3), each(1, 2, 9, 21, max_plots))
