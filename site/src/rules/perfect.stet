@@ -1,5 +1,5 @@
 import ./plan_code
-import ./survey { Survey, survey }
+import ./survey { Survey, is_repeatable, survey }
 import ./verdict { is_perfect, judge }
 
 // A garden that the committee has approved. Only these go in the album or become puzzles.
@@ -15,8 +15,33 @@ pub fn Perfect.of(solved: Survey) -> Perfect? {
 }
 
 // Saved codes and links aren't trusted, so the plan is solved and judged again.
-pub fn Perfect.read(code: Str) -> Perfect? { Perfect.of(survey(try plan_code.read(code))) }
+pub fn Perfect.read(code: Str) -> Perfect? {
+  claim match plan_code.read(code) {
+    some(plan) => (result is not none) == (judge(survey(plan).squares).outcome == :approved)
+    none => result is none
+  }
 
-pub fn Perfect.code(self) -> Text { plan_code.write(@solved.plan) }
+  claim if result is some(garden) { garden.solved.plan == plan_code.read(code) }
+
+  // An approved garden's own code always gives that garden.
+  claim every garden: Perfect {
+    if plan_code.spells(code.bytes, garden.solved.plan.plots) { result == garden }
+  }
+
+  solved = survey(try plan_code.read(code))
+  prove every garden: Perfect {
+    if garden.solved.plan == solved.plan { garden.solved == solved }
+  } by {
+    is_repeatable(garden.solved, solved)
+  }
+
+  Perfect.of(solved)
+}
+
+pub fn Perfect.code(self) -> Text {
+  claim plan_code.spells(result.bytes, @solved.plan.plots)
+
+  plan_code.write(@solved.plan)
+}
 
 pub fn Perfect.plots(self) -> Int { @solved.squares.size }

@@ -31,6 +31,8 @@ pub type Survey {
       any square in @squares { square.side % divisor != 0 }
     }
   }
+  // Nothing but the plan decides where the fences stand, so saving the plan is enough.
+  claim @levels == place_levels(@plan) and @uprights == place_uprights(@plan, @levels)
 
 // What makes two gardens the same one, however they're turned and whoever has which plot.
 pub data Signature { longer_wall: Int, sides: List<Int> }
@@ -54,7 +56,16 @@ pub fn survey(plan: Plan) -> Survey {
   Survey { plan, uprights, levels, width, height, squares }
 }
 
+pub proof fn is_repeatable(a: Survey, b: Survey) {
+  require a.plan == b.plan
+  claim a == b
+}
+
 pub fn Survey.signature(self) -> Signature {
+  claim result.longer_wall == max(@width, @height)
+  claim result.sides.is_sorted()
+    and is_permutation(result.sides, @squares.map(square => square.side))
+
   Signature {
     longer_wall: max(@width, @height),
     sides: @squares.map(square => square.side).sorted(),
