@@ -10,6 +10,8 @@ pub table Classic | story: Str | code: Str {
 }
 
 pub fn Classic.garden(self) -> Perfect {
+  claim Perfect.read(@code) == result
+
   Perfect.read(@code) else panic("a classic garden wasn't approved")
 }
 
@@ -18,10 +20,25 @@ pub data Album { codes: List<Text> = [], packed: List<Signature> = [] }
 Album is Json
 
 // The player's own gardens.
-pub fn Album.gardens(self) -> List<Perfect> { @codes.filter_map(code => Perfect.read(code)) }
+pub fn Album.gardens(self) -> List<Perfect> {
+  // A code's garden is shown if it's approved, and nothing else is.
+  claim every garden: Perfect { result.has(garden) == @keeps(garden) }
+
+  @codes.filter_map(code => Perfect.read(code))
+}
+
+pub spec fn Album.keeps(self, garden: Perfect) -> Bool {
+  any code in @codes { Perfect.read(code) == garden }
+}
 
 // Every garden in the album, including the classics.
 pub fn Album.signatures(self) -> List<Signature> {
+  claim every garden in @gardens() { result.has(garden.solved.signature()) }
+  claim every signature in result {
+    (any garden in @gardens() { garden.solved.signature() == signature })
+      or any classic in Classic.all { Perfect.read(classic.code)?.solved.signature() == signature }
+  }
+
   (@gardens() + Classic.all.map(classic => classic.garden())).map(
     garden => garden.solved.signature()
   )
@@ -29,8 +46,20 @@ pub fn Album.signatures(self) -> List<Signature> {
 
 // Returns false if the album has that garden already, perhaps turned or mirrored.
 pub fn Album.add(edit self, garden: Perfect) -> Bool {
+  claim result == not (old @signatures()).has(garden.solved.signature())
+  claim @codes == if result { old @codes + [garden.code()] } else { old @codes }
+  claim @packed == old @packed
+
+  // What's saved will show this very garden.
+  claim if Perfect.read(garden.code()) returns _ {
+    if result { @keeps(garden) }
+  }
+
   // No plan is ever pushed out by a new one.
   claim (old @codes).is_prefix_of(@codes)
+  claim every other: Perfect {
+    if (old self).keeps(other) { @keeps(other) }
+  }
 
   if @signatures().has(garden.solved.signature()) { return false }
   @codes.push(garden.code())
@@ -38,10 +67,24 @@ pub fn Album.add(edit self, garden: Perfect) -> Bool {
 }
 
 pub fn Album.remove(edit self, garden: Perfect) {
+  // That garden goes, and every other stays.
+  claim every other: Perfect {
+    @keeps(other) == ((old self).keeps(other) and other != garden)
+  }
+
+  claim @codes == (old @codes).filter(code => Perfect.read(code) != garden)
+  claim @packed == old @packed
+
   @codes.retain(code => Perfect.read(code) != garden)
 }
 
 pub fn Album.mark_packed(edit self, garden: Perfect) {
+  claim @codes == old @codes
+  claim every signature: Signature {
+    @packed.has(signature)
+      == ((old @packed).has(signature) or signature == garden.solved.signature())
+  }
+
   if not @has_packed(garden) { @packed.push(garden.solved.signature()) }
 }
 
