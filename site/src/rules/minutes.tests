@@ -1,4 +1,4 @@
-import ./plan { Plan }
+import ./plan { Plan, max_plots }
 import ./samples { drawn, nine_squares, pinwheel }
 import ./survey { survey }
 import ./verdict { judge }
@@ -10,3 +10,27 @@ expect objections_to(drawn(["AB", "CB"])) == ["Ada and Cleo both have 1 × 1."]
 
 expect objections_to(pinwheel())
   == ["Edith’s plot has vanished.", "Ada, Bram, Cleo and Dev all have 1 × 1."]
+
+// With so few sizes, most lists have several ties and a vanished plot or two.
+type Side = Int where 0 <= it <= 9
+type Sides = List<Side> where it.size <= max_plots
+
+test "each offender is read out once, with their own fault, and nobody else is" (sides: Sides) {
+  // The owners run backward, so that nobody's number is their place in the list.
+  squares =
+    List.filled_by(sides.size, i => Square { owner: Owner(25 - i), x: 0, y: 0, side: sides[i] })
+  sentences = objections(judge(squares))
+  for square in squares {
+    name = gardeners.name(square.owner)
+    said = sentences.filter(sentence => sentence.contains(name))
+    alike = sides.count(side => side == square.side)
+    if square.side == 0 {
+      expect said == ["{name}’s plot has vanished."]
+    } else if alike == 1 {
+      expect said.is_empty()
+    } else {
+      ending = "{if alike == 2 { "both" } else { "all" }} have {square.side} × {square.side}."
+      expect said.size == 1 and said[0].ends_with(ending)
+    }
+  }
+}

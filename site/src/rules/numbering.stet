@@ -1,5 +1,29 @@
-// Proves that numbering fences by their order skips no number, and that doing it again changes
-// nothing. None of this is in the built page.
+// Numbers positions by their order. It proves that no number is skipped, and that numbering them
+// again changes nothing.
+
+// Sorts the positions, and drops any that are repeated.
+pub fn in_order(positions: [Int]) -> List<Int> {
+  claim is_order_of(result, positions)
+
+  var distinct = List<Int>()
+  sorted = positions.sorted()
+  for at, position in sorted {
+    invariant is_rising(distinct)
+    invariant distinct.last() == sorted[..at].last()
+    invariant every earlier in sorted[..at] { distinct.has(earlier) }
+    invariant every earlier in distinct { sorted[..at].has(earlier) }
+
+    if distinct.last() != position { distinct.push(position) }
+  }
+
+  distinct
+}
+
+pub fn number_of(position: Int, ordered: [Int]) -> Int {
+  claim if is_rising(ordered) and ordered.has(position) { ordered.get(result) == position }
+
+  ordered.partition_point(other => other < position)
+}
 
 // The fences have every number from 0 to `last`, and no other.
 pub spec fn are_numbered(fences: [Int], last: Int) -> Bool {
@@ -14,6 +38,8 @@ pub spec fn is_rising(positions: [Int]) -> Bool {
 
 // `ordered` has each of the positions once, from least to greatest.
 pub spec fn is_order_of(ordered: [Int], positions: [Int]) -> Bool {
+  opaque
+
   is_rising(ordered)
     and (every position in positions { ordered.has(position) })
     and every position in ordered { positions.has(position) }

@@ -1,6 +1,6 @@
 // A plan says who borders whom, and nothing about lengths. Its upright fences are numbered from
 // left to right and its level fences from top to bottom, and a plot names the four around it.
-import ./numbering { are_numbered, is_order_of, is_rising }
+import ./numbering { are_numbered, in_order, number_of }
 
 // There is one gardener for each letter of the alphabet.
 pub const max_plots = 26
@@ -102,24 +102,6 @@ proof fn same_fences(a: [Plot], b: [Plot]) {
   }
 }
 
-// Sorts the positions, and drops any that are repeated.
-fn in_order(positions: [Int]) -> List<Int> {
-  claim is_order_of(result, positions)
-
-  var distinct = List<Int>()
-  sorted = positions.sorted()
-  for at, position in sorted {
-    invariant is_rising(distinct)
-    invariant distinct.last() == sorted[..at].last()
-    invariant every earlier in sorted[..at] { distinct.has(earlier) }
-    invariant every earlier in distinct { sorted[..at].has(earlier) }
-
-    if distinct.last() != position { distinct.push(position) }
-  }
-
-  distinct
-}
-
 fn renumbered(plot: Plot, uprights: [Int], levels: [Int]) -> Plot {
   Plot {
     owner: plot.owner,
@@ -128,12 +110,6 @@ fn renumbered(plot: Plot, uprights: [Int], levels: [Int]) -> Plot {
     right: number_of(plot.right, uprights),
     bottom: number_of(plot.bottom, levels),
   }
-}
-
-fn number_of(position: Int, ordered: [Int]) -> Int {
-  claim if is_rising(ordered) and ordered.has(position) { ordered.get(result) == position }
-
-  ordered.partition_point(other => other < position)
 }
 
 fn fills(plots: [Plot], columns: Int, rows: Int) -> Bool {

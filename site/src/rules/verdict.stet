@@ -1,4 +1,5 @@
 // The committee's rule: no plot may vanish, and no two may be the same size.
+import ./numbering { in_order }
 import ./plan { Owner }
 import ./square { Square }
 
@@ -21,6 +22,11 @@ pub fn judge(squares: [Square]) -> Verdict {
   }
 
   claim every square in result.tied { squares.has(square) }
+  claim every square in result.tied {
+    result.tied.count(other => other.side == square.side)
+      == squares.count(other => other.side == square.side)
+      >= 2
+  }
 
   // Nobody is turned away without being told whose plot is at fault.
   claim if result.outcome == :refused { result.vanished.size + result.tied.size > 0 }
@@ -40,15 +46,54 @@ pub fn judge(squares: [Square]) -> Verdict {
 
 // Whether this gardener is one of the offenders.
 pub fn Verdict.names(self, owner: Owner) -> Bool {
+  claim result == any square in @vanished + @tied { square.owner == owner }
+
   @vanished.any(square => square.owner == owner) or @tied.any(square => square.owner == owner)
 }
 
 // The tied plots in groups of one size, with the largest first.
 pub fn Verdict.ties(self) -> List<List<Square>> {
-  sides = Set.of(@tied.map(square => square.side).sorted().reversed())
-  var groups = List<List<Square>>()
-  for side in sides { groups.push(@tied.filter(square => square.side == side)) }
+  // Each group has all the tied plots of its size, and nothing else.
+  claim every group in result {
+    group.size > 0 and group == @tied.filter(square => square.side == group[0].side)
+  }
+
+  claim every square in @tied {
+    any group in result { group.has(square) }
+  }
+
+  claim every j in 0..result.size {
+    every i in 0..j { result[i][0].side > result[j][0].side }
+  }
+
+  sides = in_order(@tied.map(square => square.side)).reversed()
+  groups = sides.map(side => @tied.filter(square => square.side == side))
+  prove every i, side in sides { groups[i].size > 0 and groups[i][0].side == side }
+  prove every square in @tied {
+    any group in groups { group.has(square) }
+  } by {
+    prove sides.has(square.side)
+    prove groups[sides.find(square.side) else 0].has(square)
+  }
+
   groups
+}
+
+// A gardener is blamed exactly when their own plot is at fault.
+pub proof fn blames_fairly(squares: [Square], i: Int) {
+  require squares.all_distinct(square => square.owner) and 0 <= i < squares.size
+  claim judge(squares).names(squares[i].owner) == (squares[i].side == 0 or has_twin(squares, i))
+}
+
+// Nobody is said to tie with nobody.
+pub proof fn ties_are_shared(squares: [Square]) {
+  claim every group in judge(squares).ties() { group.size >= 2 }
+
+  verdict = judge(squares)
+  prove every group in verdict.ties() { group.size >= 2 } by {
+    prove verdict.tied.has(group[0])
+    prove verdict.tied.count(square => square.side == group[0].side) >= 2
+  }
 }
 
 // Whether two or more of the squares have this side.
