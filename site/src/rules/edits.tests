@@ -1,4 +1,4 @@
-import ./samples { Step, drawn, pinwheel, played, stirred }
+import ./samples { PlotCount, Step, drawn, pinwheel, played, stirred }
 
 fn flipped_at(plan: Plan, x: Int, y: Int) -> Plan {
   junction = junctions(plan).first_where(found => (found.x, found.y) == (x, y))
@@ -70,5 +70,59 @@ test "every edit of a plan of any size gives a plan" {
     for run in Run.all {
       expect (split(plan, plot.owner, run) is none) == (plan.plots.size == max_plots)
     }
+  }
+}
+
+// Each pair of gardeners whose plots share some fence, with the lower number first.
+fn neighbors(plan: Plan) -> List<(Owner, Owner)> {
+  var pairs = List<(Owner, Owner)>()
+  for a in plan.plots {
+    for b in plan.plots {
+      across = min(a.right, b.right) - max(a.left, b.left)
+      down = min(a.bottom, b.bottom) - max(a.top, b.top)
+      if a.owner < b.owner and min(across, down) == 0 and max(across, down) > 0 {
+        pairs.push((a.owner, b.owner))
+      }
+    }
+  }
+
+  pairs.sorted()
+}
+
+// Who borders whom, among everybody else.
+fn neighbors_without(plan: Plan, owners: [Owner]) -> List<(Owner, Owner)> {
+  neighbors(plan).filter(((a, b)) => not owners.has(a) and not owners.has(b))
+}
+
+fn owners_of(plan: Plan) -> List<Owner> { plan.plots.map(plot => plot.owner) }
+
+test "a flip only changes the borders of its two plots" (seed: u16, plots: PlotCount, pick: u8) {
+  plan = stirred(seed, max(plots, 2))
+  junction = junctions(plan)[Int(pick) % junctions(plan).size]
+  (flipped, pair) = (flip(plan, junction), [junction.first.owner, junction.second.owner])
+  expect owners_of(flipped) == owners_of(plan)
+  expect neighbors_without(flipped, pair) == neighbors_without(plan, pair)
+}
+
+test "a split only changes the borders of its plot" (
+  seed: u16,
+  plots: PlotCount,
+  pick: u8,
+  run: Run,
+) {
+  plan = stirred(seed, min(plots, max_plots - 1))
+  (owner, added) = (Owner(Int(pick) % plan.plots.size), Owner(plan.plots.size))
+  larger = split(plan, owner, run) else panic("there was a gardener to spare")
+  expect owners_of(larger) == owners_of(plan) + [added] and neighbors(larger).has((owner, added))
+  expect neighbors_without(larger, [owner, added]) == neighbors_without(plan, [owner])
+}
+
+test "a removal parts no other neighbors" (seed: u16, plots: PlotCount) {
+  plan = stirred(seed, plots)
+  for owner in owners_of(plan) {
+    smaller = remove(plan, owner) else continue
+    expect owners_of(smaller) == owners_of(plan).filter(other => other != owner)
+    now = neighbors(smaller)
+    expect neighbors_without(plan, [owner]).all(pair => now.has(pair))
   }
 }

@@ -1,6 +1,7 @@
 import ./album { Classic }
 import ./packing { empty_packing }
-import ./samples { nine_squares }
+import ./perfect { Perfect }
+import ./samples { approved, nine_squares }
 import ./survey { survey }
 
 fn corners(squares: [Square]) -> List<(Int, Int)> { squares.map(square => (square.x, square.y)) }
@@ -22,17 +23,24 @@ test "pointing picks the nearest nook, unless it's far away" {
   expect nook_near(packing, nooks(packing, 7), 16.0, 16.0) is none
 }
 
-test "a whole garden can be packed by pointing at where each piece belongs" {
-  garden = Classic.all[each(0, 1)].garden()
+fn pack_by_pointing(garden: Perfect) {
   var packing = Packing(garden)
   for square in garden.solved.squares.sorted_by(square => (square.y, square.x)) {
+    index = garden.solved.squares.find(square) else panic("it's one of them")
     half = F64(square.side) / 2.0
-    near =
-      nook_near(packing, nooks(packing, square.owner), F64(square.x) + half, F64(square.y) + half)
+    near = nook_near(packing, nooks(packing, index), F64(square.x) + half, F64(square.y) + half)
     expect near == square and put_down(edit packing, square)
   }
 
   expect packing.is_finished()
+}
+
+test "a whole garden can be packed by pointing at where each piece belongs" {
+  pack_by_pointing(Classic.all[each(0, 1)].garden())
+}
+
+test "so can any other, even where fences slid past each other" (seed: u16) {
+  pack_by_pointing(approved(seed))
 }
 
 test "help keeps to the reflection that the player has begun" {
@@ -54,4 +62,29 @@ test "a square that's put down only says whose piece goes where" {
   expect not put_down(edit packing, Square { owner: 20, x: 0, y: 0, side: 1 })
   expect put_down(edit packing, Square { owner: 1, x: 2, y: 3, side: 1 })
   expect packing.placed() == [Square { owner: 1, x: 2, y: 3, side: 15 }]
+}
+
+// Each move puts some piece in one of its nooks, as a player's would.
+fn finish_with_help(garden: Perfect, moves: [(u8, u8)]) {
+  var packing = Packing(garden)
+  for (piece, choice) in moves {
+    open = nooks(packing, Int(piece) % garden.plots())
+    if not open.is_empty() { expect put_down(edit packing, open[Int(choice) % open.size]) }
+  }
+
+  for _ in 0..garden.plots() { place_one(edit packing, garden.solved) }
+  expect packing.is_finished()
+}
+
+test "help finishes any garden, and every nook takes its piece" (seed: u16, moves: List<(u8, u8)>) {
+  finish_with_help(approved(seed), moves)
+}
+
+test "help follows a square garden that's been begun on its side" {
+  garden = Classic.duijvestijn.garden()
+  turned = garden.solved.squares.map(square => Square { ..square, x: square.y, y: square.x })
+  var packing = Packing(garden)
+  for square in turned[..2] { expect put_down(edit packing, square) }
+  for _ in 2..turned.size { place_one(edit packing, garden.solved) }
+  expect packing.placed() == turned
 }

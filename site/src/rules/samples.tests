@@ -1,7 +1,11 @@
 // Plans for the other tests to use.
 import random
 import ./edits { Run }
-import ./plan { Owner, Plan, Plot }
+import ./hints { Search }
+import ./perfect { Perfect }
+import ./plan { Owner, Plan, Plot, max_plots }
+import ./plan_code
+import ./survey { survey }
 
 // Reads a picture in which each letter is a patch of that gardener's plot.
 pub fn plots_in(picture: [Str]) -> List<Plot> {
@@ -58,3 +62,24 @@ fn after(plan: Plan, step: Step) -> Plan? {
 
 // Moroń's rectangle of 1925, which is 33 by 32.
 pub fn nine_squares() -> Plan { drawn(["AABBB", "AACCD", "EFCCD", "EGGHD", "EGGII"]) }
+
+// A hill climb for the longest wall ended here, at 1,023,536 by 466,131. It's approved, and two of
+// its plots are inside out.
+pub fn largest() -> Plan {
+  code = "A3254B5374C0052D7687Eb1c9F1ccdGa1b3Ha0d1I8698J2a4bK051dL223aM99ccN4788O1b6cP50a3Qc1ddR96b9S0225T486bU689cVd0edW3477X73b6Y152bZ374a"
+  plan_code.read(code) else panic("it isn't a plan")
+}
+
+pub type PlotCount = Int where 1 <= it <= max_plots
+
+// An approved garden of 12 to 26 plots. In most of them, some fences have slid past each other.
+pub fn approved(seed: u16) -> Perfect {
+  var plan = stirred(seed, 12 + Int(seed) % 15), search = Search(plan, [])
+  var progress = search.step()
+  while progress == :searching { progress = search.step() }
+
+  // From a few plans the search gives up, as it's allowed to.
+  :found(route) = progress else return approved(seed +% 1)
+  for junction in route { plan = edits.flip(plan, junction) }
+  Perfect.of(survey(plan)) else panic("the hints didn't lead to approval")
+}

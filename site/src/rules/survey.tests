@@ -1,5 +1,6 @@
+import ./edits
 import ./plan { max_plots }
-import ./samples { Step, drawn, nine_squares, pinwheel, played, stirred }
+import ./samples { PlotCount, Step, drawn, largest, nine_squares, pinwheel, played, stirred }
 
 fn measures(plan: Plan) -> (Int, Int, List<Int>) {
   solved = survey(plan)
@@ -50,3 +51,22 @@ test "whatever the player does, the squares fill the garden" (steps: List<Step>)
 }
 
 test "plans of every size can be solved" { check_survey(stirred(each(0..8), each(1..=max_plots))) }
+
+test "any well-stirred plan can be solved" (seed: u32, plots: PlotCount) {
+  check_survey(stirred(seed, plots))
+}
+
+test "the largest garden that's known, and every flip of it, is solved without overflow" {
+  // These were worked out separately, in fractions.
+  expect measures(largest())
+    == (
+      1_023_536,
+      466_131,
+      [
+        6840, 30155, 180880, 1135, 33184, 152239, 61395, 218960, 36316, 49733, 157995, 46784, 61748,
+        35181, 36495, 157565, 247171, 28564, 127256, 17501, 53996, 466131, 36995, 66015, 30739,
+        2949,
+      ],
+    )
+  for junction in edits.junctions(largest()) { check_survey(edits.flip(largest(), junction)) }
+}
