@@ -1,5 +1,6 @@
 // What the page tests have in common.
 import test_tabs { BrowserTab, css }
+import ./rules/layout { Box }
 
 // These two flips each settle the opening quarrel, with gardens of 65 × 47 and 57 × 55.
 pub const first_cure = "Flip the junction right of Edith and Jun"
@@ -13,3 +14,22 @@ pub fn stamp(tab: BrowserTab) -> Text { tab.texts(css(".stamp")).join("") }
 pub fn sides(tab: BrowserTab) -> Text { tab.texts(css(".rough b")).join(" ") }
 
 pub fn choose(tab: BrowserTab, name: Str) { tab.click(css(`.rough[aria-label^="` + name + `"]`)) }
+
+// Reads a gardener's bed back from the picture, measured from the walls' top left corner.
+pub fn bed(tab: BrowserTab, name: Str) -> Box {
+  group = `.bed[data-owner="` + name + `"]`
+  corner = (tab.attribute(css(group), "transform") else "").replace("translate(", "").replace(")", "")
+  [x, y] = corner.split(' ').list().map(word => word.to_float() else panic("not a number"))
+    else panic("not a corner")
+
+  Box {
+    x: x - number(tab, ".walls", "x"),
+    y: y - number(tab, ".walls", "y"),
+    width: number(tab, "{group} .crop", "width"),
+    height: number(tab, "{group} .crop", "height"),
+  }
+}
+
+pub fn number(tab: BrowserTab, selector: Str, attribute: Str) -> F64 {
+  (tab.attribute(css(selector), attribute) else "").to_float() else panic("not a number")
+}

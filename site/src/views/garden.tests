@@ -1,26 +1,12 @@
 import test_tabs { BrowserTab, css, open_blank_tab, open_tab, wait }
-import ../steps { first_cure }
+import ../steps { bed, first_cure, number }
 
 with test_tabs
 
 // Reads a bed back from the picture as (x, y, width, height), in a garden that's this wide.
 fn measure(tab: BrowserTab, name: Str, garden_width: F64) -> (Int, Int, Int, Int) {
-  bed = `.bed[data-owner="` + name + `"]`
-  unit = number(tab, ".walls", "width") / garden_width
-  corner = (tab.attribute(css(bed), "transform") else "").replace("translate(", "").replace(")", "")
-  [x, y] = corner.split(' ').list().map(word => word.to_float() else panic("not a number"))
-    else panic("not a corner")
-
-  (
-    whole((x - number(tab, ".walls", "x")) / unit),
-    whole((y - number(tab, ".walls", "y")) / unit),
-    whole(number(tab, "{bed} .crop", "width") / unit),
-    whole(number(tab, "{bed} .crop", "height") / unit),
-  )
-}
-
-fn number(tab: BrowserTab, selector: Str, attribute: Str) -> F64 {
-  (tab.attribute(css(selector), attribute) else "").to_float() else panic("not a number")
+  (box, unit) = (bed(tab, name), number(tab, ".walls", "width") / garden_width)
+  (whole(box.x / unit), whole(box.y / unit), whole(box.width / unit), whole(box.height / unit))
 }
 
 fn whole(length: F64) -> Int { length.round().to_int() else panic("not a length") }
