@@ -1,6 +1,7 @@
+import json
 import test_tabs { BrowserTab, css, open_blank_tab, open_tab }
 import ./rules/plan_code
-import ./rules/samples { nine_squares, pinwheel }
+import ./rules/samples { largest, nine_squares, pinwheel }
 import ./steps { first_cure }
 
 with test_tabs
@@ -27,7 +28,7 @@ fn click_at(tab: BrowserTab, x: F64, y: F64) {
 }
 
 fn place_by_keys(tab: BrowserTab, side: Int) {
-  tab.press_in("Pick up the {side}", "enter")
+  tab.press_in("Pick up the {side.with_commas()}", "enter")
   tab.press("right")
   tab.press("enter")
 }
@@ -200,4 +201,47 @@ test "a copied link opens the same puzzle, unsolved, in a friend's browser" {
   link = tab.copied() else panic("nothing was copied")
   expect link.starts_with("http") and link.ends_with(tab.address())
   expect bare_ground(open_tab(tab.address(), browser: "friend")) == "1,056"
+}
+
+test "saved pieces that break the rules go back to the tray, and none changes its size" {
+  tab = open_puzzle()
+  saved: List<Square> = [
+    Square { owner: 0, x: 0, y: 0, side: 1 },
+    Square { owner: 1, x: 5, y: 5, side: 15 },
+    Square { owner: 2, x: 30, y: 0, side: 7 },
+    Square { owner: 3, x: Int.max_value(), y: Int.min_value(), side: 8 },
+    Square { owner: 20, x: 20, y: 20, side: 2 },
+    Square { owner: 5, x: 29, y: 28, side: 4 },
+  ]
+
+  tab.store(:local, "puzzle {plan_code.write(nine_squares())}", json.encode(saved))
+  tab.reload()
+  expect bare_ground(tab) == "{1056 - 18 * 18 - 4 * 4}" and tab.count(css(".placed")) == 2
+}
+
+test "a piece that's taken back stays out after a reload, and the others stay in" {
+  tab = open_puzzle()
+  for side in [18, 15, 7] { place_by_keys(tab, side) }
+  tab.click("Take back the 15")
+  tab.reload()
+  expect bare_ground(tab) == "{1056 - 18 * 18 - 7 * 7}" and tab.is_visible("Pick up the 15")
+}
+
+test "a puzzle isn't marked as packed until its last piece is in" {
+  tab = open_tab("/album")
+  tab.click("Scramble 112 × 75")
+  for _ in 0..12 { tab.click("Place one") }
+  album = open_tab("/album")
+  expect album.count(css(".badge")) == 0 and not tab.is_visible("Packed")
+  tab.click("Place one")
+  expect album.count(css(".badge")) == 1 and tab.is_visible("Packed")
+}
+
+test "the largest garden that's known can be packed" {
+  tab = open_tab("/pack/{plan_code.write(largest())}")
+  expect bare_ground(tab) == "477,101,859,216"
+  for _ in 0..25 { tab.click("Place one") }
+  expect bare_ground(tab) == "1,288,225"
+  place_by_keys(tab, 1135)
+  expect tab.is_visible("Packed")
 }

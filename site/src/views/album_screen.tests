@@ -63,6 +63,35 @@ test "two tabs fill one album, and each keeps its own sketch" {
   expect own_gardens(first) == ["57 × 55", "65 × 47"]
 }
 
+test "a tab that hasn't heard of another's garden doesn't save over it" {
+  other = open_tab("/", browser: "other")
+  other.click(second_cure)
+  tab = open_tab("/")
+  tab.store(:local, "album", other.stored(:local, "album"), is_heard: false)
+  tab.click(first_cure)
+  tab.click("Album")
+  expect own_gardens(tab) == ["65 × 47", "57 × 55"]
+}
+
+test "nor does it lose that garden by removing one of its own" {
+  both = with_two_gardens().stored(:local, "album")
+  tab = open_tab("/", browser: "other")
+  for step in [first_cure, "Album"] { tab.click(step) }
+  tab.store(:local, "album", both, is_heard: false)
+  tab.click("Remove 65 × 47")
+  tab.reload()
+  expect own_gardens(tab) == ["57 × 55"]
+}
+
+test "a garden that's removed stays out until the sketch arrives at it again" {
+  tab = with_two_gardens()
+  tab.click("Remove 57 × 55")
+  tab.click("Garden")
+  expect garden_size(tab) == "57 × 55" and tab.texts(css(".tally")) == ["1"]
+  for step in ["Undo", "Redo"] { tab.click(step) }
+  expect tab.texts(css(".tally")) == ["2"]
+}
+
 test "the sketch outlasts a reload, as it was after the last undo" {
   tab = open_tab("/")
   for step in [first_cure, "Split down", "Undo"] { tab.click(step) }
