@@ -1,8 +1,17 @@
 import calls { CallError }
+import ./rules/album { Album }
+import ./rules/packing { Packing }
+import ./shelf
 import ./views/album_screen
 import ./views/frame { Frame }
 import ./views/planner
 import ./views/puzzle_screen
+
+// Nothing removes a garden from the album but the action that offers to put it back.
+claim never uses Album.remove except [shelf.throw_out]
+
+// A garden is only marked as packed after a puzzle has been found finished.
+claim before Album.mark_packed(_, _) { Packing.is_finished returned true }
 
 view Lost(error: CallError) at else in Frame {
   <title>"Every Plot a Square"</title>

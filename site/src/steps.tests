@@ -18,7 +18,8 @@ pub fn choose(tab: BrowserTab, name: Str) { tab.click(css(`.rough[aria-label^="`
 // Reads a gardener's bed back from the picture, measured from the walls' top left corner.
 pub fn bed(tab: BrowserTab, name: Str) -> Box {
   group = `.bed[data-owner="` + name + `"]`
-  corner = (tab.attribute(css(group), "transform") else "").replace("translate(", "").replace(")", "")
+  corner =
+    (tab.attribute(css(group), "transform") else "").replace("translate(", "").replace(")", "")
   [x, y] = corner.split(' ').list().map(word => word.to_float() else panic("not a number"))
     else panic("not a corner")
 
