@@ -2,7 +2,7 @@ import ./edits
 import ./hints { Search }
 import ./plan { Plan }
 import ./plan_code
-import ./samples { nine_squares, pinwheel, stirred }
+import ./samples { largest, nine_squares, pinwheel, stirred }
 import ./survey { survey }
 
 fn perfect(plan: Plan) -> Perfect { Perfect.of(survey(plan)) else panic("it wasn't approved") }
@@ -116,3 +116,5 @@ test "each rosette is won when its task is done, and no sooner" {
   album.mark_packed(Classic.brooks.garden())
   expect album.rosettes() == Rosette.all
 }
+
+expect Album { codes: [plan_code.write(largest())] }.rosettes() == [:peace, :crowd]

@@ -34,3 +34,9 @@ test "gardens that are already known are passed over" {
 
 expect followed(pinwheel(), []) is none
 expect followed(Plan.undivided(), []) is none
+
+test "the search gives up after 500 steps, though it has leads left" {
+  var search = Search(stirred(599, 26), []), steps = 0
+  while search.step() == :searching { steps += 1 }
+  expect steps == 500 and search.leads.size > 0 and search.step() == :stumped
+}

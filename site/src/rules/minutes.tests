@@ -1,5 +1,5 @@
 import ./plan { Plan, max_plots }
-import ./samples { drawn, nine_squares, pinwheel }
+import ./samples { drawn, largest, nine_squares, pinwheel }
 import ./survey { survey }
 import ./verdict { judge }
 
@@ -10,6 +10,12 @@ expect objections_to(drawn(["AB", "CB"])) == ["Ada and Cleo both have 1 × 1."]
 
 expect objections_to(pinwheel())
   == ["Edith’s plot has vanished.", "Ada, Bram, Cleo and Dev all have 1 × 1."]
+
+expect inside_out_note(survey(nine_squares())) is none
+expect inside_out_note(survey(pinwheel())) is none
+
+expect inside_out_note(survey(largest()))
+  == "Fences slid past each other, so Greta and Yara got new neighbors."
 
 // With so few sizes, most lists have several ties and a vanished plot or two.
 type Side = Int where 0 <= it <= 9

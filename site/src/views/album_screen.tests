@@ -30,6 +30,12 @@ test "approved plans go in, newest first, and outlast a reload" {
   expect tab.is_visible(role(:img, "Squares with sides of 23, 17, 25, 3, 22, 6, 11, 24, 5, 19"))
 }
 
+test "a portrait gives each plot its own side, to the last one" {
+  tab = open_tab("/album")
+  expect tab.texts(css(`.classics [data-owner="Kofi"] text`)) == ["5", "29", "Kofi"]
+  expect tab.texts(css(`.classics [data-owner="Una"] text`)) == ["33", "Una"]
+}
+
 test "finding a garden again doesn't add it twice" {
   tab = open_tab("/")
   for step in [first_cure, "Undo", "Redo", "Undo", first_cure] { tab.click(step) }
