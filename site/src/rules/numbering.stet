@@ -8,10 +8,8 @@ pub fn in_order(positions: [Int]) -> List<Int> {
   var distinct = List<Int>()
   sorted = positions.sorted()
   for at, position in sorted {
-    invariant is_rising(distinct)
     invariant distinct.last() == sorted[..at].last()
     invariant every earlier in sorted[..at] { distinct.has(earlier) }
-    invariant every earlier in distinct { sorted[..at].has(earlier) }
 
     if distinct.last() != position { distinct.push(position) }
   }
@@ -54,17 +52,10 @@ pub proof fn by_order(numbers: [Int], positions: [Int], ordered: [Int]) {
     if are_numbered(positions, last) { numbers == positions and last == ordered.size - 1 }
   }
 
-  prove every number in 0..ordered.size { numbers.has(number) } by {
-    prove positions.has(ordered[number])
-    prove numbers[positions.find(ordered[number]) else 0] == number
-  }
-
   prove every last: Int {
     if are_numbered(positions, last) { numbers == positions and last == ordered.size - 1 }
   } by {
-    prove last >= positions[0]
     counts_up(ordered, positions, last)
-    prove every i, number in numbers { number == positions[i] }
   }
 }
 
@@ -73,14 +64,5 @@ proof fn counts_up(ordered: [Int], fences: [Int], last: Int) {
   claim ordered.size == last + 1 and every i, number in ordered { number == i }
 
   // Each number is somewhere, and can't be anywhere but just after the one before it.
-  prove every number in 0..=last { number < ordered.size and ordered[number] == number } by {
-    prove fences.has(number)
-    prove ordered.has(number)
-    at = ordered.find(number) else 0
-    prove at >= number
-    prove fences.has(ordered[number])
-    prove ordered[number] >= number
-  }
-
-  prove if ordered.size > last + 1 { fences.has(ordered[last + 1]) }
+  prove every number in 0..=last { number < ordered.size and ordered[number] == number }
 }

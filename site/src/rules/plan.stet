@@ -60,6 +60,14 @@ pub fn Plan.of(drawn: [Plot]) -> Plan? {
   (columns, rows) = (uprights.size - 1, levels.size - 1)
   plots = drawn.map(plot => renumbered(plot, uprights, levels))
 
+  // Each fence's number leads back to where it was drawn.
+  prove every i, plot in plots {
+    uprights.get(plot.left) == drawn[i].left
+      and uprights.get(plot.right) == drawn[i].right
+      and levels.get(plot.top) == drawn[i].top
+      and levels.get(plot.bottom) == drawn[i].bottom
+  }
+
   prove owners(plots) == owners(drawn)
   proof numbering.by_order(uprights_of(plots), uprights_of(drawn), uprights)
   proof numbering.by_order(levels_of(plots), levels_of(drawn), levels)
@@ -92,17 +100,13 @@ spec fn levels_of(plots: [Plot]) -> [Int] {
 proof fn same_fences(a: [Plot], b: [Plot]) {
   require owners(a) == owners(b)
   claim if uprights_of(a) == uprights_of(b) and levels_of(a) == levels_of(b) { a == b } by {
-    prove every i, plot in b { a[i] == plot } by {
-      prove owners(a)[i] == owners(b)[i]
-      prove uprights_of(a)[i] == uprights_of(b)[i]
-      prove levels_of(a)[i] == levels_of(b)[i]
-      prove uprights_of(a)[b.size + i] == uprights_of(b)[b.size + i]
-      prove levels_of(a)[b.size + i] == levels_of(b)[b.size + i]
-    }
+    prove every i, plot in b { a[i] == plot }
   }
 }
 
 fn renumbered(plot: Plot, uprights: [Int], levels: [Int]) -> Plot {
+  claim result.owner == plot.owner
+
   Plot {
     owner: plot.owner,
     left: number_of(plot.left, uprights),

@@ -6,9 +6,7 @@ pub fn write(plan: Plan) -> Text {
   claim spells(result.bytes, plan.plots)
 
   var code = ""
-  for done, plot in plan.plots {
-    invariant spells(code.bytes, plan.plots[..done])
-
+  for plot in plan.plots {
     code.push(Ascii('A' + plot.owner))
     code.push(digit(plot.left))
     code.push(digit(plot.top))
@@ -32,7 +30,6 @@ pub fn read(code: Str) -> Plan? {
   if code.size % 5 != 0 { return none }
   var plots = List<Plot>()
   for done in 0..code.size / 5 {
-    invariant plots.size == done
     invariant every plan: Plan {
       if spells(code.bytes, plan.plots) { plots == plan.plots[..done] }
     }

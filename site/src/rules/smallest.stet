@@ -27,7 +27,6 @@ pub proof fn is_smallest(solved: Survey, uprights: [Int], levels: [Int]) {
   }
 
   if height < solved.height { cannot_shrink(solved, height) }
-  prove height >= solved.height
 }
 
 // Scaling a survey down to a lower height leaves some side that isn't whole. This is Euclid's
@@ -44,11 +43,6 @@ proof fn cannot_shrink(solved: Survey, height: Int) {
     if square.side * height % solved.height == 0 {
       square.side * rest % solved.height == 0 and (rest > 0 or square.side % times == 0)
     }
-  } by {
-    scaled = square.side * height / solved.height
-    prove square.side * height == scaled * solved.height
-    prove square.side * rest == (square.side - times * scaled) * solved.height
-    prove rest > 0 or square.side == times * scaled
   }
 }
 
@@ -104,6 +98,4 @@ proof fn flat_has_no_plots(plan: Plan, uprights: [Int], levels: [Int]) {
   claim every plot in plan.plots { gap(levels, plot.top, plot.bottom) == 0 }
 
   areas_add_up(plan, uprights, levels)
-  prove every plot in plan.plots { area(plot, uprights, levels) >= 0 }
-  prove every plot in plan.plots { area(plot, uprights, levels) == 0 }
 }

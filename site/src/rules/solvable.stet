@@ -11,8 +11,6 @@ pub fn is_solvable(garden: Perfect) -> Bool {
   squares = garden.solved.squares
   var packing = Packing(garden)
   for done, square in squares {
-    invariant (packing.width, packing.height) == (garden.solved.width, garden.solved.height)
-    invariant packing.pieces.size == squares.size
     invariant every i, piece in packing.pieces {
       piece == Piece { square: squares[i], is_placed: i < done }
     }

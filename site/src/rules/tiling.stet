@@ -60,10 +60,10 @@ pub proof fn tile_is_inside(squares: [Square], width: Int, height: Int, square: 
   require is_tiling(squares, width, height) and squares.has(square) and square.side > 0
   claim square.is_inside(width, height)
 
-  // If any of it stuck out, one of these units would.
+  // Its corner is inside, and it stops short of the unit beyond each far wall.
   covered_is_inside(squares, width, height, square, square.x, square.y)
-  covered_is_inside(squares, width, height, square, max(square.x, width), square.y)
-  covered_is_inside(squares, width, height, square, square.x, max(square.y, height))
+  covered_is_inside(squares, width, height, square, width, square.y)   // The right wall.
+  covered_is_inside(squares, width, height, square, square.x, height)  // The bottom wall.
 }
 
 proof fn covered_is_inside(

@@ -67,16 +67,7 @@ pub fn Verdict.ties(self) -> List<List<Square>> {
   }
 
   sides = in_order(@tied.map(square => square.side)).reversed()
-  groups = sides.map(side => @tied.filter(square => square.side == side))
-  prove every i, side in sides { groups[i].size > 0 and groups[i][0].side == side }
-  prove every square in @tied {
-    any group in groups { group.has(square) }
-  } by {
-    prove sides.has(square.side)
-    prove groups[sides.find(square.side) else 0].has(square)
-  }
-
-  groups
+  sides.map(side => @tied.filter(square => square.side == side))
 }
 
 // A gardener is blamed exactly when their own plot is at fault.
@@ -90,10 +81,7 @@ pub proof fn ties_are_shared(squares: [Square]) {
   claim every group in judge(squares).ties() { group.size >= 2 }
 
   verdict = judge(squares)
-  prove every group in verdict.ties() { group.size >= 2 } by {
-    prove verdict.tied.has(group[0])
-    prove verdict.tied.count(square => square.side == group[0].side) >= 2
-  }
+  prove every group in verdict.ties() { group.size >= 2 } by { prove verdict.tied.has(group[0]) }
 }
 
 // Whether two or more of the squares have this side.
