@@ -1,7 +1,8 @@
 import json
 import test_tabs { BrowserTab, css, open_blank_tab, open_tab }
+import ./rules/album { Classic }
 import ./rules/plan_code
-import ./rules/samples { largest, nine_squares, pinwheel }
+import ./rules/samples { largest, mothers_way, nine_squares, pinwheel }
 import ./steps { first_cure }
 
 with test_tabs
@@ -244,4 +245,14 @@ test "the largest garden that's known can be packed" {
   expect bare_ground(tab) == "1,288,225"
   place_by_keys(tab, 1135)
   expect tab.is_visible("Packed")
+}
+
+test "help puts in the last piece of a packing that isn't the garden's own" {
+  tab = open_tab("/pack/{Classic.brooks.code}")
+  all_but_one = mothers_way().filter(square => square.side != 19)
+  tab.store(:local, "puzzle {Classic.brooks.code}", json.encode(all_but_one))
+  tab.reload()
+  expect bare_ground(tab) == "361"
+  tab.click("Place one")
+  expect bare_ground(tab) == "0" and tab.is_visible("Packed")
 }

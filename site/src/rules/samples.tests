@@ -5,6 +5,7 @@ import ./hints { Search }
 import ./perfect { Perfect }
 import ./plan { Owner, Plan, Plot, max_plots }
 import ./plan_code
+import ./square { Square }
 import ./survey { survey }
 
 // Reads a picture in which each letter is a patch of that gardener's plot.
@@ -62,6 +63,12 @@ fn after(plan: Plan, step: Step) -> Plan? {
 
 // Moroń's rectangle of 1925, which is 33 by 32.
 pub fn nine_squares() -> Plan { drawn(["AABBB", "AACCD", "EFCCD", "EGGHD", "EGGII"]) }
+
+// The squares of Brooks's garden as his mother packed them, which is no mirror of his own way.
+pub fn mothers_way() -> List<Square> {
+  code = "B0023C2051A5072E2145D4154G5264F6277H0317J1325I4466L1537K3546M3667"
+  survey(plan_code.read(code) else panic("it isn't a plan")).squares
+}
 
 // A hill climb for the longest wall ended here, at 1,023,536 by 466,131. It's approved, and two of
 // its plots are inside out.
