@@ -1,7 +1,7 @@
 import ./album { Classic }
 import ./packing { empty_packing }
 import ./perfect { Perfect }
-import ./samples { approved, nine_squares }
+import ./samples { approved, mothers_way, nine_squares }
 import ./survey { survey }
 
 fn corners(squares: [Square]) -> List<(Int, Int)> { squares.map(square => (square.x, square.y)) }
@@ -87,4 +87,47 @@ test "help follows a square garden that's been begun on its side" {
   for square in turned[..2] { expect put_down(edit packing, square) }
   for _ in 2..turned.size { place_one(edit packing, garden.solved) }
   expect packing.placed() == turned
+}
+
+// Each group of two or more squares that makes a rectangle can be turned over, for another answer.
+fn other_answers(squares: [Square]) -> List<List<Square>> {
+  var answers = List<List<Square>>()
+  for first in squares {
+    for last in squares {
+      (left, top, right, bottom) = (first.x, first.y, last.x + last.side, last.y + last.side)
+      block =
+        squares.filter(it => left <= it.x <= right - it.side and top <= it.y <= bottom - it.side)
+      area = block.sum(it => it.side * it.side)
+      if block.size < 2 or area != (right - left) * (bottom - top) { continue }
+      rest = squares.filter(it => not block.has(it))
+      answers.push(rest + block.map(it => Square { ..it, x: left + right - it.side - it.x }))
+      answers.push(rest + block.map(it => Square { ..it, y: top + bottom - it.side - it.y }))
+    }
+  }
+
+  answers
+}
+
+// Each number chooses a piece to leave out.
+type Gaps = List<u8> where it.size <= 10
+
+fn check_help_only_adds(garden: Perfect, answer: [Square], gaps: Gaps) {
+  var packing = Packing(garden)
+  for square in answer { expect put_down(edit packing, square) }
+  for gap in gaps { packing.take_back(Int(gap) % garden.plots()) }
+  while not packing.is_finished() {
+    before = packing.placed()
+    place_one(edit packing, garden.solved)
+    after = packing.placed()
+    expect after.size == before.size + 1 and before.all(square => after.has(square))
+  }
+}
+
+test "help only adds to a right answer, whichever answer it is" (seed: u16, gaps: Gaps) {
+  garden = approved(seed)
+  for answer in other_answers(garden.solved.squares) { check_help_only_adds(garden, answer, gaps) }
+}
+
+test "that goes for an answer that no turning over would give" (gaps: Gaps) {
+  check_help_only_adds(Classic.brooks.garden(), mothers_way(), gaps)
 }
