@@ -1,4 +1,5 @@
 // Helps a player to put pieces down. All of it goes through `Packing.place`, which has the rules.
+import ./filling
 import ./packing { Packing, Piece }
 import ./square { Square }
 import ./survey { Survey }
@@ -22,13 +23,18 @@ pub fn nook_near(packing: Packing, nooks: [Square], x: F64, y: F64) -> Square? {
   near.min_by(nook => (distance(nook, x, y) * 100.0).to_int() else Int.max_value())
 }
 
-// Places the largest piece that isn't where it belongs, and takes back any that are in its way. It
-// works toward whichever reflection of the answer the player is nearest to.
+// Places a piece on the way to finishing, and takes back any that are in its way. It works toward
+// whichever reflection of the answer the player is nearest to, largest piece first, unless they've
+// begun another answer.
 pub fn place_one(edit packing: Packing, answer: Survey) {
+  if packing.is_finished() { return }
   placed = packing.placed()
-  goal =
-    reflections(answer).max_by(squares => squares.count(square => placed.has(square))) else return
-  next = goal.filter(square => not placed.has(square)).max_by(square => square.side) else return
+  goal = reflections(answer).max_by(squares => squares.count(square => placed.has(square)))
+    else panic("the answer is one of them")
+  largest = goal.filter(square => not placed.has(square)).max_by(square => square.side)
+    else panic("a piece is loose")
+  is_on_course = placed.all(square => goal.has(square))
+  next = if is_on_course { largest } else { filling.next_piece(packing) else largest }
   for i, piece in copy packing.pieces {
     if not piece.square.is_clear_of(next) { packing.take_back(i) }
   }
