@@ -256,3 +256,12 @@ test "help puts in the last piece of a packing that isn't the garden's own" {
   tab.click("Place one")
   expect bare_ground(tab) == "0" and tab.is_visible("Packed")
 }
+
+test "a second tab doesn't save over a half-done puzzle" {
+  (first, second) = (open_puzzle(), open_puzzle())
+  for side in [18, 15, 7, 8, 14, 4] { place_by_keys(first, side) }
+  first.close()
+  place_by_keys(second, 1)
+  second.reload()
+  expect bare_ground(second) == "{10 * 10 + 9 * 9}"
+}
