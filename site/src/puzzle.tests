@@ -1,6 +1,7 @@
 import json
 import test_tabs { BrowserTab, css, open_blank_tab, open_tab }
 import ./rules/album { Classic }
+import ./rules/gardeners
 import ./rules/plan_code
 import ./rules/samples { largest, mothers_way, nine_squares, pinwheel }
 import ./steps { first_cure }
@@ -264,4 +265,50 @@ test "a second tab doesn't save over a half-done puzzle" {
   place_by_keys(second, 1)
   second.reload()
   expect bare_ground(second) == "{10 * 10 + 9 * 9}"
+}
+
+// A number chooses one of the nine pieces, which is taken back if it's placed and placed if not.
+type Move = toggle(u8) | help | scramble | reload
+type Turn { is_first_tab: Bool, move: Move }
+
+// These are too few to finish the puzzle, which would start it over.
+type Turns = List<Turn> where it.size <= 8
+
+fn play(tab: BrowserTab, move: Move) {
+  match move {
+    :toggle(n) => {
+      side = [18, 15, 14, 10, 9, 8, 7, 4, 1][n % 9]
+      if tab.is_visible("Take back the {side}") {
+        tab.click("Take back the {side}")
+      } else {
+        place_by_keys(tab, side)
+        tab.press("escape")
+      }
+    }
+    :help => tab.click("Place one")
+    :scramble => tab.click("Scramble")
+    :reload => tab.reload()
+  }
+}
+
+// Where each gardener's piece is drawn, if it's placed.
+fn placed_pieces(tab: BrowserTab) -> List<Text?> {
+  nine_squares().plots.map(plot => {
+    piece = css(`.placed[data-owner="` + gardeners.name(plot.owner) + `"]`)
+    if tab.count(piece) > 0 { tab.attribute(piece, "transform") } else { none }
+  })
+}
+
+test "moves that are shared between two tabs come to the same as in one" (turns: Turns) {
+  (first, second) = (open_puzzle(), open_puzzle())
+  alone = open_tab(first.address(), browser: "alone")
+  for turn in turns {
+    play(if turn.is_first_tab { first } else { second }, turn.move)
+    play(alone, turn.move)
+  }
+
+  for tab in [first, second] {
+    tab.reload()
+    expect placed_pieces(tab) == placed_pieces(alone)
+  }
 }
