@@ -9,7 +9,7 @@ import ./rules/square { Square }
 import ./shelf
 
 pub helper puzzle(garden: Perfect) {
-  live saved = storage.slot("puzzle {garden.code()}", List<Square>())
+  live saved = storage.slot("puzzle {garden.code()}", List<Square>(), on.outside_change: catch_up())
 
   pub var packing = resumed(garden, @saved.value)
   pub var tray_order = scrambled(garden.plots())
@@ -47,6 +47,8 @@ pub helper puzzle(garden: Perfect) {
   }
 
   pub fn put_down() {
+    @saved.read_again()
+    if @held is none { return }
     if @aim is some(nook) and nooks.put_down(edit @packing, nook) {
       settle()
     } else {
@@ -58,11 +60,13 @@ pub helper puzzle(garden: Perfect) {
   }
 
   pub fn take_back(index: Int) {
+    @saved.read_again()
     @packing.take_back(index)
     settle()
   }
 
   pub fn place_one() {
+    @saved.read_again()
     nooks.place_one(edit @packing, garden.solved)
     settle()
   }
@@ -71,6 +75,13 @@ pub helper puzzle(garden: Perfect) {
     @packing = Packing(garden)
     @tray_order = scrambled(garden.plots())
     settle()
+  }
+
+  // Another tab has made a move, which this one mustn't save over. A tab that was asleep isn't
+  // told, so each move begins by reading the slot again.
+  fn catch_up() {
+    let_go()
+    @packing = resumed(garden, @saved.value)
   }
 
   fn settle() {

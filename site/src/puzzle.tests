@@ -1,4 +1,5 @@
 import json
+import random
 import test_tabs { BrowserTab, css, open_blank_tab, open_tab }
 import ./rules/album { Classic }
 import ./rules/gardeners
@@ -267,28 +268,32 @@ test "a second tab doesn't save over a half-done puzzle" {
   expect bare_ground(second) == "{10 * 10 + 9 * 9}"
 }
 
-// A number chooses one of the nine pieces, which is taken back if it's placed and placed if not.
-type Move = toggle(u8) | help | scramble | reload
-type Turn { is_first_tab: Bool, move: Move }
+// A piece that's toggled is taken back if it's placed, and placed if it isn't and there's room.
+type Move = toggle(side: Int) | help | scramble | reload
 
-// These are too few to finish the puzzle, which would start it over.
-type Turns = List<Turn> where it.size <= 8
+fn any_move(edit rng: random.Rng) -> Move {
+  match rng.below(10) {
+    0 => :scramble
+    1 => :reload
+    2..=4 => :help
+    else => :toggle([18, 15, 14, 10, 9, 8, 7, 4, 1][rng.below(9)])
+  }
+}
 
 fn play(tab: BrowserTab, move: Move) {
   match move {
-    :toggle(n) => {
-      side = [18, 15, 14, 10, 9, 8, 7, 4, 1][n % 9]
-      if tab.is_visible("Take back the {side}") {
-        tab.click("Take back the {side}")
-      } else {
-        place_by_keys(tab, side)
-        tab.press("escape")
-      }
+    :toggle(side) if tab.is_visible("Take back the {side}") => tab.click("Take back the {side}")
+    :toggle(side) => {
+      place_by_keys(tab, side)
+      tab.press("escape")
     }
     :help => tab.click("Place one")
     :scramble => tab.click("Scramble")
     :reload => tab.reload()
   }
+
+  // A finished puzzle starts over, as it does in any other tab.
+  if tab.is_visible("Packed") { tab.reload() }
 }
 
 // Where each gardener's piece is drawn, if it's placed.
@@ -299,16 +304,65 @@ fn placed_pieces(tab: BrowserTab) -> List<Text?> {
   })
 }
 
-test "moves that are shared between two tabs come to the same as in one" (turns: Turns) {
-  (first, second) = (open_puzzle(), open_puzzle())
-  alone = open_tab(first.address(), browser: "alone")
-  for turn in turns {
-    play(if turn.is_first_tab { first } else { second }, turn.move)
-    play(alone, turn.move)
+test "moves that are shared between two tabs come to the same as in one" {
+  set_time_limit(120s)
+  tabs = [open_puzzle(), open_puzzle()]
+  alone = open_tab(tabs[0].address(), browser: "alone")
+  var rng = random.new(each(0..3))
+  for _ in 0..30 {
+    move = any_move(edit rng)
+    play(tabs[rng.below(2)], move)
+    play(alone, move)
+    for tab in tabs { expect placed_pieces(tab) == placed_pieces(alone) }
   }
+}
 
-  for tab in [first, second] {
-    tab.reload()
-    expect placed_pieces(tab) == placed_pieces(alone)
-  }
+// It has placed the 18, and hasn't heard that another tab went on to place the 15.
+fn sleeping_tab() -> BrowserTab {
+  tab = open_puzzle()
+  other = open_tab(tab.address(), browser: "other")
+  place_by_keys(tab, 18)
+  for side in [18, 15] { place_by_keys(other, side) }
+  key = "puzzle {plan_code.write(nine_squares())}"
+  tab.store(:local, key, other.stored(:local, key), is_heard: false)
+  tab
+}
+
+test "a tab that slept through another's moves doesn't save over them" {
+  tab = sleeping_tab()
+  tab.click("Place one")
+  tab.reload()
+  expect bare_ground(tab) == "{1056 - 18 * 18 - 15 * 15 - 14 * 14}"
+}
+
+test "nor does it by taking a piece back" {
+  tab = sleeping_tab()
+  tab.click("Take back the 18")
+  tab.reload()
+  expect bare_ground(tab) == "{1056 - 15 * 15}"
+}
+
+test "nor by putting one down where it saw room" {
+  tab = sleeping_tab()
+  place_by_keys(tab, 4)
+  expect tab.count(css(".toast")) == 0
+  tab.reload()
+  expect bare_ground(tab) == "{1056 - 18 * 18 - 15 * 15}"
+}
+
+test "a puzzle that's finished in one tab stays so there, and starts over in the other" {
+  (first, second) = (open_puzzle(), open_puzzle())
+  for _ in 0..8 { first.click("Place one") }
+  second.click("Place one")
+  expect second.is_visible("Packed") and bare_ground(first) == "1,056"
+}
+
+test "a puzzle can be played to the end when nothing more can be saved" {
+  tab = open_puzzle()
+  for _ in 0..each(0, 1) { tab.click("Place one") }
+  tab.set_storage_full(true)
+  for _ in 0..tab.count(css(".piece:not(.gone)")) { tab.click("Place one") }
+  expect tab.is_visible("Packed")
+  tab.click("Take back the 1")
+  expect bare_ground(tab) == "1"
 }
