@@ -119,3 +119,11 @@ test "the page doesn't claim to have kept a plan that it couldn't save" {
   tab.click(first_cure)
   expect stamp(tab) == "Approved" and not tab.is_visible("New in the album: 65 × 47.")
 }
+
+test "a reload doesn't swap a tab's sketch for another's" {
+  (first, second) = (open_tab("/"), open_tab("/"))
+  for _ in 0..8 { first.click("Split down") }
+  second.click("Start afresh")
+  first.reload()
+  expect garden_size(first) == "509 × 334"
+}
