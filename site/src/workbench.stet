@@ -15,9 +15,12 @@ import ./shelf
 const opening_code = "A0013B1042C4061D4154E5164F1233G3244H0325I2334J2465"
 
 // Each tab has a plan of its own, and a new tab starts from the one that was changed last.
-live saved_code = storage.slot<Text>("plan", opening_code)
+live latest_code = storage.slot<Text>("plan", opening_code)
+live own_code = storage.slot<Text>("own plan", "", area: :session, shows_notice: false)
 
-pub var plan = plan_code.read(@saved_code.value) else opening_plan()
+pub var plan =
+  plan_code.read(@own_code.value) else plan_code.read(@latest_code.value) else opening_plan()
+
 pub var history = undo.History<Plan>.new()
 var last_chosen: Owner = 0
 
@@ -27,6 +30,13 @@ pub live junctions = edits.junctions(@plan)
 pub live solved = survey(@plan)
 pub live verdict = judge(@solved.squares)
 pub live approved = Perfect.of(@solved)
+
+// The plan is this tab's own from the start, so that a reload brings it back even before an edit.
+task keep_own_plan {
+  restart on @plan
+
+  @own_code.set(plan_code.write(@plan))
+}
 
 pub fn flip(junction: Junction) {
   // A second click can arrive before the first one has been drawn.
@@ -67,7 +77,7 @@ pub fn change_to(next: Plan) {
 }
 
 fn save() {
-  @saved_code.set(plan_code.write(@plan))
+  @latest_code.set(plan_code.write(@plan))
   if @approved is some(garden) { shelf.file(garden) }
 }
 

@@ -108,6 +108,7 @@ test "the sketch outlasts a reload, as it was after the last undo" {
 test "damaged saves don't stop the page" {
   tab = open_tab("/")
   tab.store(:local, "plan", `"A0011B0011"`)
+  tab.store(:session, "own plan", `"A0011B0011"`)
   tab.store(:local, "album", `{"codes": ["weeds", "A0011B1021"]}`)
   tab.reload()
   expect garden_size(tab) == "101 × 94" and tab.texts(css(".tally")) == ["0"]

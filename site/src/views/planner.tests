@@ -1,5 +1,5 @@
 // Reads the whole screen back, for plans of every kind, and compares it with the proved survey.
-import test_tabs { BrowserTab, css, open_tab, wait }
+import test_tabs { BrowserTab, css, open_blank_tab, wait }
 import ../rules/gardeners
 import ../rules/plan { Plan, max_plots }
 import ../rules/plan_code
@@ -11,9 +11,9 @@ import ../steps { bed, garden_size, number, stamp }
 with test_tabs
 
 fn open_plan(plan: Plan) -> BrowserTab {
-  tab = open_tab("/")
+  tab = open_blank_tab()
   tab.store(:local, "plan", `"` + plan_code.write(plan) + `"`)
-  tab.reload()
+  tab.visit("/")
   tab.set_frame_rate(4)
   wait(2s)
   tab
