@@ -88,16 +88,28 @@ test "a piece isn't put on top of another" {
   expect bare_ground(tab) == "732"
 }
 
-test "the page says when a piece has no room at all" {
+// The 14 is at the top left, and the 18 is in the hand with nowhere to go.
+fn without_room() -> BrowserTab {
   tab = open_puzzle()
   for side in [14, 15, 10] { place_by_keys(tab, side) }
   tab.click("Pick up the 9")
   tab.press("left")
   tab.press("enter")
   tab.click("Pick up the 18")
+  tab
+}
+
+test "the page says when a piece has no room at all" {
+  tab = without_room()
   expect progress(tab).starts_with("There’s no room left for that one.")
   tab.click("Take back the 9")
   expect bare_ground(tab) == "535"
+}
+
+test "a click on a plot then takes it back, as the page says" {
+  tab = without_room()
+  click_at(tab, 5.0, 5.0)
+  expect bare_ground(tab) == "{454 + 14 * 14}" and tab.count(css(".toast")) == 0
 }
 
 test "scrambling empties the garden and the hand, and shuffles the tray" {
