@@ -3,13 +3,16 @@ import random
 import test_tabs { BrowserTab, css, open_blank_tab, open_tab }
 import ./rules/album { Classic }
 import ./rules/gardeners
+import ./rules/plan { Owner }
 import ./rules/plan_code
 import ./rules/samples { largest, mothers_way, nine_squares, pinwheel }
 import ./steps { first_cure }
 
 with test_tabs
 
-// Its pieces are 18, 15, 14, 10, 9, 8, 7, 4 and 1, in a garden of 33 by 32.
+const nine_sides = [18, 15, 14, 10, 9, 8, 7, 4, 1]
+
+// Its pieces have those sides, in a garden of 33 by 32.
 fn open_puzzle() -> BrowserTab { open_tab("/pack/{plan_code.write(nine_squares())}") }
 
 fn progress(tab: BrowserTab) -> Text { tab.texts(css(".progress")).join("") }
@@ -288,7 +291,7 @@ fn any_move(edit rng: random.Rng) -> Move {
     0 => :scramble
     1 => :reload
     2..=4 => :help
-    else => :toggle([18, 15, 14, 10, 9, 8, 7, 4, 1][rng.below(9)])
+    else => :toggle(nine_sides[rng.below(9)])
   }
 }
 
@@ -308,10 +311,12 @@ fn play(tab: BrowserTab, move: Move) {
   if tab.is_visible("Packed") { tab.reload() }
 }
 
+fn bed_of(owner: Owner) -> Text { css(`.placed[data-owner="` + gardeners.name(owner) + `"]`) }
+
 // Where each gardener's piece is drawn, if it's placed.
 fn placed_pieces(tab: BrowserTab) -> List<Text?> {
   nine_squares().plots.map(plot => {
-    piece = css(`.placed[data-owner="` + gardeners.name(plot.owner) + `"]`)
+    piece = bed_of(plot.owner)
     if tab.count(piece) > 0 { tab.attribute(piece, "transform") } else { none }
   })
 }
@@ -377,4 +382,38 @@ test "a puzzle can be played to the end when nothing more can be saved" {
   expect tab.is_visible("Packed")
   tab.click("Take back the 1")
   expect bare_ground(tab) == "1"
+}
+
+// Does what the line under the garden says, checks that it worked, and returns that line's advice.
+fn follow_advice(tab: BrowserTab, edit rng: random.Rng) -> Text {
+  (advice, before) = (progress(tab).cut_text(". ").1 else progress(tab), tab.count(css(".placed")))
+  match advice {
+    "Drag one in, or click it and then its place." => {
+      loose = nine_sides.map(side => "Pick up the {side}").filter(it => tab.is_visible(it))
+      tab.click(loose[rng.below(loose.size)])
+      expect tab.count(css(`.piece[aria-pressed="true"]`)) == 1
+    }
+    "Choose a gold dot, by pointing or with the arrow keys and Enter." => {
+      for _ in 0..=rng.below(3) { tab.press("left") }
+      tab.press("enter")
+      expect tab.count(css(".placed")) == before + 1
+    }
+    "Click a plot in the garden to take it back." => {
+      placed = nine_squares().plots.map(plot => bed_of(plot.owner)).filter(it => tab.count(it) > 0)
+      plot = placed[rng.below(placed.size)]
+      tab.click(plot)
+      expect tab.count(plot) == 0 and tab.count(css(".placed")) == before - 1
+    }
+    else => panic("this advice isn't tried: {advice}")
+  }
+
+  advice
+}
+
+test "whatever the page tells the player to do works" {
+  set_time_limit(120s)
+  tab = open_puzzle()
+  var rng = random.new(each(0, 1)), followed = Set<Text>()
+  for _ in 0..30 { followed.add(follow_advice(tab, edit rng)) }
+  expect followed.size == 3
 }
