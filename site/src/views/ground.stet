@@ -48,7 +48,8 @@ pub view Ground(game: puzzle, fingers: hand) {
         role="presentation"
         on.pointerdown={fingers.grab(index, event)}
         on.click={
-          if game.held is not none or fingers.has_dragged { return }
+          // While a held piece has somewhere to go, the click is for putting that down.
+          if not game.open_nooks.is_empty() or fingers.has_dragged { return }
           event.stop_propagation()
           game.take_back(index)
         }
