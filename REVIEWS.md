@@ -14,6 +14,8 @@ in the simulated browser.
 
 ### Bugs, worst first
 
+All four have since been fixed.
+
 1. **Place one pulls a right answer apart.** In Brooks's 112 × 75, place twelve pieces his mother's
    way, given here as side (across, down): 42 (0, 0), 31 (42, 0), 39 (73, 0), 20 (42, 31),
    11 (62, 31), 3 (73, 39), 36 (76, 39), 33 (0, 42), 9 (33, 42), 14 (62, 42), 24 (33, 51) and
@@ -47,7 +49,9 @@ I tried each of these. They're as the author meant them, or the spec is silent.
 - **Should a puzzle have an undo?** Its **Scramble** button is next to **Place one**, and empties a
   half-done puzzle at one click, for good.
 - **Should a replaced sketch outlast a reload?** **Start afresh** and **Sketch from it** can be
-  undone only until then.
+  undone only until then. Likewise, if two tabs are closed, only the sketch that changed last is kept.
+- **Should Place one take back as few pieces as it can?** If a player has begun another answer and
+  has one piece wrong, it still goes back to the garden's own answer, and may take back right ones.
 - A hint gives up on a rare 26-plot plan. It says so, and says what to try.
 - An album that's edited by hand to hold a code twice shows it twice, and that can win "The pair".
   I found no way to get there by playing.
