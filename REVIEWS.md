@@ -49,7 +49,8 @@ I tried each of these. They're as the author meant them, or the spec is silent.
 - **Should a puzzle have an undo?** Its **Scramble** button is next to **Place one**, and empties a
   half-done puzzle at one click, for good.
 - **Should a replaced sketch outlast a reload?** **Start afresh** and **Sketch from it** can be
-  undone only until then. Likewise, if two tabs are closed, only the sketch that changed last is kept.
+  undone only until then. Likewise, if two tabs are closed, only the sketch that changed last is
+  kept.
 - **Should Place one take back as few pieces as it can?** If a player has begun another answer and
   has one piece wrong, it still goes back to the garden's own answer, and may take back right ones.
 - A hint gives up on a rare 26-plot plan. It says so, and says what to try.
