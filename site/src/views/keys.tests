@@ -1,4 +1,6 @@
-import test_tabs { BrowserTab, css, open_tab }
+import test_tabs { BrowserTab, css, open_tab, role, wait }
+import ../rules/album { Classic }
+import ../steps { sides }
 
 with test_tabs
 
@@ -16,4 +18,66 @@ test "the sketch's keys work after a click in the header, and not in the album" 
   tab.press("d")
   tab.click("Garden")
   expect plots(tab) == 10
+}
+
+const shed = css(".shed")
+
+// Runs `check` with the focus where it is, and then at each place that Tab reaches. The first is
+// the shed, and the last is its notice's button, which is outside both the header and the screen.
+fn at_every_stop(tab: BrowserTab, check: fn()) {
+  check()
+  tab.click(shed)
+  for _ in 0..100 {
+    check()
+    if tab.is_focused("Dismiss") { break }
+    tab.press("tab")
+  }
+
+  expect tab.is_focused("Dismiss")
+}
+
+test "the sketch's keys are heard once, wherever the focus is" {
+  tab = open_tab("/")
+  at_every_stop(tab, () => {
+    // The other keys would move the posts, and so the places that Tab reaches.
+    for is_on in ["true", "false"] {
+      tab.press("h")
+      expect tab.attribute("Hint", "aria-pressed") == is_on
+    }
+  })
+}
+
+test "a puzzle's keys are heard once, wherever the focus is" {
+  tab = open_tab("/pack/{Classic.brooks.code}")
+  tab.press_in("Pick up the 42", "enter")
+  tab.press("right")
+  at_every_stop(tab, () => {
+    tab.press("right")
+    expect tab.texts(css(".progress")) == ["The 42 would go 70 across and 0 down."]
+    tab.press("left")
+    expect tab.texts(css(".progress")) == ["The 42 would go 0 across and 0 down."]
+  })
+}
+
+test "Escape lets go of a piece even while a tooltip shows" {
+  tab = open_tab("/pack/{Classic.brooks.code}")
+  tab.press_in("Pick up the 42", "enter")
+  tab.hover(shed)
+  wait(1s)
+  expect tab.is_visible(role(:tooltip)) and tab.count(css(".nook")) == 4
+  tab.press("escape")
+  expect not tab.is_visible(role(:tooltip)) and tab.count(css(".nook")) == 0
+}
+
+test "the sketch's keys are heard on no other screen" {
+  tab = open_tab(each("/album", "/pack/{Classic.brooks.code}", "/pack/weeds", "/compost"))
+  for step in ["Garden", "Split down", "Split down", "Undo"] { tab.click(step) }
+  before = sides(tab)
+  for key in ["d", "a", "r", "h", "ctrl+z", "ctrl+shift+z"] {
+    tab.back()
+    tab.press(key)
+    tab.press_in(shed, key)
+    tab.forward()
+    expect sides(tab) == before and tab.attribute("Hint", "aria-pressed") == "false"
+  }
 }
