@@ -1,20 +1,16 @@
 // The screen on which a plan is made.
-import widgets/shortcuts
 import ./frame { Frame }
 import ./garden { Garden }
 import ./guide { Guide }
+import ./keys { Keys, command_for }
 import ./ruling { Areas, Ruling }
 import ./sketch { Sketch }
 import ./tools { Coach, PlanTools, PlotTools }
 
 pub view Planner() at "/" in Frame {
-  var listener = shortcuts.Listener()
-
-  <div
-    class="screen"
-    on.keydown={if @listener.press(event, tools.commands) is some(tool) { tools.use(tool) }}
-  >
+  <div class="screen" tabindex="-1">
     <title>"Every Plot a Square"</title>
+    <Keys on.press={if command_for(value, tools.commands) is some(tool) { tools.use(tool) }}/>
     <p class="lede">
       "The garden committee has fallen out over everything, even the bicycle shed. Now it wants "
       <strong>"every plot square, and no two the same size."</strong>

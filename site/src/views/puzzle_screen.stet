@@ -11,6 +11,7 @@ import ../shelf
 import ./frame { Frame }
 import ./ground { Ground }
 import ./hand { Carried, hand }
+import ./keys { Keys }
 import ./tray { Tray }
 
 pub view PuzzleScreen(code: Text) at "/pack/{code}" in Frame {
@@ -27,7 +28,7 @@ view Puzzle(garden: Perfect) {
   live game = puzzle(garden)
   live fingers = hand(@game)
 
-  fn press(event: KeyEvent) {
+  fn press(event: KeyboardEvent) {
     if @game.held is none { return }
     match event.key {
       "ArrowRight" | "ArrowDown" => @game.step_aim(1)
@@ -42,10 +43,11 @@ view Puzzle(garden: Perfect) {
 
   <div
     class="screen"
+    tabindex="-1"
     style.--columns={garden.solved.width}
     style.--rows={garden.solved.height}
-    on.keydown={press(event)}
   >
+    <Keys on.press={press(value)}/>
     <p class="lede">
       "A gale has scattered the plots. " <strong>"Fit them all back between the walls."</strong>
       " Any way that fits will do."
