@@ -13,11 +13,11 @@ with test_tabs
 const nine_sides = [18, 15, 14, 10, 9, 8, 7, 4, 1]
 
 // Its pieces have those sides, in a garden of 33 by 32.
-fn open_puzzle() -> BrowserTab { open_tab("/pack/{plan_code.write(nine_squares())}") }
+pub fn open_puzzle() -> BrowserTab { open_tab("/pack/{plan_code.write(nine_squares())}") }
 
-fn progress(tab: BrowserTab) -> Text { tab.texts(css(".progress")).join("") }
+pub fn progress(tab: BrowserTab) -> Text { tab.texts(css(".progress")).join("") }
 
-fn bare_ground(tab: BrowserTab) -> Text {
+pub fn bare_ground(tab: BrowserTab) -> Text {
   tab.texts(css(".bare")).join("").replace("Bare ground: ", "")
 }
 
@@ -33,7 +33,7 @@ fn click_at(tab: BrowserTab, x: F64, y: F64) {
   tab.pointer_up()
 }
 
-fn place_by_keys(tab: BrowserTab, side: Int) {
+pub fn place_by_keys(tab: BrowserTab, side: Int) {
   tab.press_in("Pick up the {side.with_commas()}", "enter")
   tab.press("right")
   tab.press("enter")

@@ -1,4 +1,5 @@
 import test_tabs { BrowserTab, css, open_tab, role, wait }
+import ../puzzle { bare_ground, open_puzzle }
 import ../rules/album { Classic }
 import ../steps { sides }
 
@@ -80,4 +81,14 @@ test "the sketch's keys are heard on no other screen" {
     tab.forward()
     expect sides(tab) == before and tab.attribute("Hint", "aria-pressed") == "false"
   }
+}
+
+test "Enter presses the button that has the focus, unless that's the aimed piece's" {
+  (focus, bare) = each(("Place one", "732"), ("Pick up the 9", "1,056"), ("Pick up the 1", "1,055"))
+  tab = open_puzzle()
+  tab.press_in("Pick up the 1", "enter")
+  tab.press("right")
+  tab.press_in(focus, "enter")
+  expect bare_ground(tab) == bare
+  expect (tab.attribute("Pick up the 9", "aria-pressed") == "true") == (focus == "Pick up the 9")
 }
