@@ -13,7 +13,9 @@ with test_tabs
 const nine_sides = [18, 15, 14, 10, 9, 8, 7, 4, 1]
 
 // Its pieces have those sides, in a garden of 33 by 32.
-pub fn open_puzzle() -> BrowserTab { open_tab("/pack/{plan_code.write(nine_squares())}") }
+pub fn puzzle_address() -> Text { "/pack/{plan_code.write(nine_squares())}" }
+
+pub fn open_puzzle() -> BrowserTab { open_tab(puzzle_address()) }
 
 pub fn progress(tab: BrowserTab) -> Text { tab.texts(css(".progress")).join("") }
 

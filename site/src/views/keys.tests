@@ -1,5 +1,5 @@
 import test_tabs { BrowserTab, css, open_tab, role, wait }
-import ../puzzle { bare_ground, open_puzzle }
+import ../puzzle { bare_ground, open_puzzle, place_by_keys, puzzle_address }
 import ../rules/album { Classic }
 import ../steps { sides }
 
@@ -91,4 +91,42 @@ test "Enter presses the button that has the focus, unless that's the aimed piece
   tab.press_in(focus, "enter")
   expect bare_ground(tab) == bare
   expect (tab.attribute("Pick up the 9", "aria-pressed") == "true") == (focus == "Pick up the 9")
+}
+
+// Every button and link but the held piece's own, as they are in `holding_the_one`.
+fn other_controls() -> List<Text> {
+  [shed, "Garden", "Album", "Place one", "Scramble", "Copy a link to this puzzle"]
+    + ["Take back the 18"]
+    + [15, 14, 10, 9, 8, 7, 4].map(side => "Pick up the {side}")
+}
+
+fn holding_the_one(browser: Str) -> BrowserTab {
+  tab = open_tab(puzzle_address(), browser)
+  place_by_keys(tab, 18)
+  tab.press_in("Pick up the 1", "enter")
+  tab
+}
+
+// The address, the ground, the notices and the held piece.
+fn outcome(tab: BrowserTab) -> (Text, Text, List<Text>, List<Text>) {
+  held = tab.texts(css(`.piece[aria-pressed="true"]`))
+  (tab.address(), bare_ground(tab), tab.texts(css(".toast")), held)
+}
+
+test "aiming a piece doesn't change what Enter does on any other button or link" {
+  set_time_limit(120s)
+  control = other_controls()[each(0..other_controls().size)]
+  (aimed, unaimed) = (holding_the_one("aimed"), holding_the_one("unaimed"))
+  expect aimed.count(css("button, a")) == other_controls().size + 1
+  before = outcome(unaimed)
+  aimed.press("right")
+  for tab in [aimed, unaimed] { tab.press_in(control, "enter") }
+  expect outcome(aimed) == outcome(unaimed) and outcome(aimed) != before
+}
+
+test "Enter places the aimed piece when the focus is on no button or link" {
+  tab = holding_the_one("tab")
+  tab.click(css("{each("h1", ".lede")}"))
+  for key in ["right", "enter"] { tab.press(key) }
+  expect bare_ground(tab) == "731"
 }
