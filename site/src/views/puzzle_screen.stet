@@ -2,6 +2,7 @@
 // friend.
 import browser
 import icons { Icon }
+import page
 import router
 import widgets/toasts
 import ../puzzle { puzzle }
@@ -33,7 +34,7 @@ view Puzzle(garden: Perfect) {
     match event.key {
       "ArrowRight" | "ArrowDown" => @game.step_aim(1)
       "ArrowLeft" | "ArrowUp" => @game.step_aim(-1)
-      "Enter" if @game.aim is not none => @game.put_down()
+      "Enter" if @game.aim is not none and not is_on_another_control() => @game.put_down()
       "Escape" => @game.let_go()
       else => return
     }
@@ -85,6 +86,11 @@ view Puzzle(garden: Perfect) {
     </div>
     <Carried game={@game} fingers={@fingers}/>
   </div>
+}
+
+// Whether the focus is on a button or a link other than the held piece's own.
+fn is_on_another_control() -> Bool {
+  page.exists(`:is(button, a):focus:not(.piece[aria-pressed="true"])`)
 }
 
 action copy_link() {
