@@ -316,7 +316,7 @@ fn play(tab: BrowserTab, move: Move) {
 fn bed_of(owner: Owner) -> Text { css(`.placed[data-owner="` + gardeners.name(owner) + `"]`) }
 
 // Where each gardener's piece is drawn, if it's placed.
-fn placed_pieces(tab: BrowserTab) -> List<Text?> {
+pub fn placed_pieces(tab: BrowserTab) -> List<Text?> {
   nine_squares().plots.map(plot => {
     piece = bed_of(plot.owner)
     if tab.count(piece) > 0 { tab.attribute(piece, "transform") } else { none }
