@@ -3,11 +3,18 @@
 import browser
 import widgets/shortcuts { Command }
 
-// Hears every key in the window, for as long as it's drawn. It shows nothing.
+// Hears every key in the window, for as long as it's drawn. It shows nothing. A handler that acts
+// on a key has to prevent its default.
 pub view Keys(on.press: KeyboardEvent) {
+  // Stet sends a key round a second time when the focus has been lost, so one that has been acted
+  // on is left alone.
+  fn hear(event: KeyboardEvent) {
+    if not event.default_prevented { on.press(event) }
+  }
+
   task listen {
     // Without `capture`, a tooltip that's showing would keep Escape to itself.
-    window.on_keydown(event => on.press(event), capture: true)
+    window.on_keydown(event => hear(event), capture: true)
     await until false
   }
 }

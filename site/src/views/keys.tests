@@ -60,6 +60,20 @@ test "a puzzle's keys are heard once, wherever the focus is" {
   })
 }
 
+test "a key is heard once after the control that had the focus is disabled or removed" {
+  tab = open_tab("/")
+  for step in each<List<Text>>(
+    ["Split down", "Undo"],
+    [shed, "Dismiss"],
+    ["Album", "Flip some junctions"],
+  ) {
+    tab.click(step)
+  }
+
+  tab.press("d")
+  expect plots(tab) == 11
+}
+
 test "Escape lets go of a piece even while a tooltip shows" {
   tab = open_tab("/pack/{Classic.brooks.code}")
   tab.press_in("Pick up the 42", "enter")
