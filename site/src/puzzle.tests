@@ -10,7 +10,7 @@ import ./steps { first_cure }
 
 with test_tabs
 
-const nine_sides = [18, 15, 14, 10, 9, 8, 7, 4, 1]
+pub const nine_sides = [18, 15, 14, 10, 9, 8, 7, 4, 1]
 
 // Its pieces have those sides, in a garden of 33 by 32.
 pub fn puzzle_address() -> Text { "/pack/{plan_code.write(nine_squares())}" }

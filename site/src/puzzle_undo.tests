@@ -1,5 +1,8 @@
+import random
 import test_tabs { BrowserTab, css, open_tab }
-import ./puzzle { bare_ground, open_puzzle, place_by_keys, placed_pieces, progress }
+import ./puzzle {
+  bare_ground, nine_sides, open_puzzle, place_by_keys, placed_pieces, progress, puzzle_address,
+}
 
 with test_tabs
 
@@ -61,4 +64,127 @@ test "a move in another tab makes a tab forget its steps, and an Undo is shared"
   expect (bare_ground(first), bare_ground(second)) == ("311", "311") and first.is_disabled("Undo")
   second.click("Undo")
   expect (bare_ground(first), bare_ground(second)) == ("507", "507")
+}
+
+// The garden, and the order of the pieces in the tray.
+data Scene { garden: List<Text?>, tray: List<Text> }
+
+fn scene(tab: BrowserTab) -> Scene {
+  Scene { garden: placed_pieces(tab), tray: tab.texts(css(".piece")) }
+}
+
+// What a tab should show after each Undo and each Redo, with the nearest last.
+data Steps { past: List<Scene> = [], future: List<Scene> = [] }
+
+type Act = toggle | help | scramble | undo | redo | reload | leave
+
+fn any_act(edit rng: random.Rng) -> Act {
+  match rng.below(22) {
+    0 => :reload
+    1 => :leave
+    2..=4 => :scramble
+    5..=8 => :toggle
+    9..=12 => :help
+    13..=18 => :undo
+    else => :redo
+  }
+}
+
+// It's all done by the keys, which the simulated browser can follow.
+fn perform(tab: BrowserTab, act: Act, side: Int) {
+  match act {
+    :toggle if tab.is_visible("Take back the {side}") =>
+      tab.press_in("Take back the {side}", "enter")
+    :toggle => {
+      place_by_keys(tab, side)
+      tab.press("escape")
+    }
+    :help => if tab.is_enabled("Place one") { tab.click("Place one") }
+    :scramble => tab.click("Scramble")
+    :undo => tab.press("ctrl+z")
+    :redo => tab.press("ctrl+shift+z")
+    :reload => tab.reload()
+    :leave => {
+      tab.click("Album")
+      tab.back()
+    }
+  }
+}
+
+test "whatever changes the garden is one step, which only its own tab can undo, and exactly" {
+  set_time_limit(120s)
+  tabs = [open_puzzle(), open_puzzle()]
+  var rng = random.new(each(0..6)), steps = [Steps {}, Steps {}], at = 0
+  empty = placed_pieces(tabs[0])
+
+  // Starting near the end lets a run finish the puzzle, and undo that.
+  help(tabs[0], 7)
+  tabs[0].reload()
+  for _ in 0..50 {
+    if rng.below(10) == 0 { at = 1 - at }
+    (tab, other, act) = (tabs[at], tabs[1 - at], any_act(edit rng))
+    before = scene(tab)
+    perform(tab, act, nine_sides[rng.below(9)])
+    after = scene(tab)
+    is_move = after.garden != before.garden and act != :reload and act != :leave
+    edit own = steps[at]
+    match act {
+      :undo => {
+        expect after == (own.past.pop() else before)
+        if is_move { own.future.push(before) }
+      }
+      :redo => {
+        expect after == (own.future.pop() else before)
+        if is_move { own.past.push(before) }
+      }
+      :reload | :leave => own = Steps {}
+      else => if is_move { own = Steps { past: own.past + [before] } }
+    }
+
+    if is_move {
+      steps[1 - at] = Steps {}
+      expect placed_pieces(other) == if tab.is_visible("Packed") { empty } else { after.garden }
+    }
+
+    for i, each_tab in tabs {
+      expect each_tab.is_disabled("Undo") == steps[i].past.is_empty()
+      expect each_tab.is_disabled("Redo") == steps[i].future.is_empty()
+    }
+  }
+}
+
+fn copy_storage(from: BrowserTab, to: BrowserTab, is_heard: Bool) {
+  for key in from.stored_keys(:local) { to.store(:local, key, from.stored(:local, key), is_heard) }
+}
+
+test "a tab that slept through another's moves can't undo or redo over them" {
+  (tab, other) = (open_puzzle(), open_tab(puzzle_address(), browser: "other"))
+  help(tab, 3)
+  tab.click("Undo")
+  copy_storage(tab, other, is_heard: true)
+
+  // The last leaves the garden looking as the sleeper left it, but the 15 is now the other's move.
+  for act in each<List<Act>>([:help, :help], [:scramble], [:toggle, :help]) {
+    perform(other, act, 15)
+  }
+
+  copy_storage(other, tab, is_heard: false)
+  for act in each<List<Act>>([:undo], [:redo], [:scramble, :undo, :undo], [:help, :undo, :undo]) {
+    perform(tab, act, 15)
+  }
+
+  expect placed_pieces(tab) == placed_pieces(other) and tab.is_disabled("Undo")
+  tab.reload()
+  expect placed_pieces(tab) == placed_pieces(other)
+}
+
+test "the keys still work when the button that was pressed has been disabled" {
+  tab = open_puzzle()
+  help(tab, 9)
+  tab.press("ctrl+z")
+  expect bare_ground(tab) == "1"
+  tab.click("Redo")
+  expect tab.is_visible("Packed") and tab.is_disabled("Redo")
+  tab.press("ctrl+z")
+  expect bare_ground(tab) == "1"
 }
