@@ -1,6 +1,7 @@
 // A packing puzzle that's being played, and the piece that's in the player's hand.
 import random
 import storage
+import extra/undo
 import widgets/toasts
 import ./rules/nooks
 import ./rules/packing { Packing }
@@ -8,11 +9,23 @@ import ./rules/perfect { Perfect }
 import ./rules/square { Square }
 import ./shelf
 
+// Where every piece is, in the garden or in the tray.
+pub data Position { packing: Packing, tray_order: List<Int> }
+
 pub helper puzzle(garden: Perfect) {
   live saved = storage.slot("puzzle {garden.code()}", List<Square>(), on.outside_change: catch_up())
 
+  // Every tab's moves are counted, since those that a tab sleeps through may leave the same pieces.
+  live moves = storage.slot(
+    "moves {garden.code()}",
+    u32(0),
+    shows_notice: false,
+    on.outside_change: @history.clear(),
+  )
+
   pub var packing = resumed(garden, @saved.value)
   pub var tray_order = scrambled(garden.plots())
+  pub var history = undo.History<Position>.new(max_steps: Size.max_items())
 
   // A piece that's held stays where it was until it's put down, so letting go changes nothing.
   pub var held: Int? = none
@@ -47,10 +60,10 @@ pub helper puzzle(garden: Perfect) {
   }
 
   pub fn put_down() {
-    @saved.read_again()
+    before = latest()
     if @held is none { return }
     if @aim is some(nook) and nooks.put_down(edit @packing, nook) {
-      settle()
+      end_step(before)
     } else {
       toasts.show(
         "A plot has to fit snugly in a corner, and there’s none for it there.",
@@ -60,32 +73,65 @@ pub helper puzzle(garden: Perfect) {
   }
 
   pub fn take_back(index: Int) {
-    @saved.read_again()
+    before = latest()
     @packing.take_back(index)
-    settle()
+    end_step(before)
   }
 
   pub fn place_one() {
-    @saved.read_again()
+    before = latest()
     nooks.place_one(edit @packing, garden.solved)
-    settle()
+    end_step(before)
   }
 
   pub fn scramble() {
+    before = latest()
     @packing = Packing(garden)
     @tray_order = scrambled(garden.plots())
-    settle()
+    end_step(before)
   }
 
-  // Another tab has made a move, which this one mustn't save over. A tab that was asleep isn't
-  // told, so each move begins by reading the slot again.
+  pub fn go_back() {
+    var position = latest()
+    if @history.undo(edit position) { go_to(position) }
+  }
+
+  pub fn go_forward() {
+    var position = latest()
+    if @history.redo(edit position) { go_to(position) }
+  }
+
+  // A tab that was asleep isn't told of another's moves, so each move begins by looking for them.
+  fn latest() -> Position {
+    @saved.read_again()
+    @moves.read_again()
+    Position { packing: @packing, tray_order: @tray_order }
+  }
+
+  // Another tab has made a move, which this one mustn't save over or undo.
   fn catch_up() {
     let_go()
+    @history.clear()
     @packing = resumed(garden, @saved.value)
   }
 
-  fn settle() {
+  // Whatever leaves the garden as it was is no step.
+  fn end_step(take before: Position) {
     let_go()
+    if @packing.placed() == before.packing.placed() { return }
+    @history.record(before)
+    save()
+  }
+
+  fn go_to(position: Position) {
+    let_go()
+    @packing = position.packing
+    @tray_order = position.tray_order
+    save()
+  }
+
+  fn save() {
+    @moves.change(it => it = it +% 1)
     if @packing.is_finished() {
       shelf.mark_packed(garden)
 

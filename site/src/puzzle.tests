@@ -136,7 +136,7 @@ test "a link to a refused plan, or to no plan, isn't a puzzle" {
 }
 
 // Presses on the target, and carries it to a point in the garden without letting go.
-fn carry(tab: BrowserTab, target: Str, x: F64, y: F64) {
+pub fn carry(tab: BrowserTab, target: Str, x: F64, y: F64) {
   tab.point_at(target, 12.0, 12.0)
   tab.pointer_down()
   point_at(tab, x + 1.0, y + 1.0)

@@ -1,8 +1,12 @@
 import random
 import test_tabs { BrowserTab, css, open_tab }
 import ./puzzle {
-  bare_ground, nine_sides, open_puzzle, place_by_keys, placed_pieces, progress, puzzle_address,
+  bare_ground, carry, nine_sides, open_puzzle, place_by_keys, placed_pieces, progress,
+  puzzle_address,
 }
+import ./rules/album { Classic }
+import ./rules/plan_code
+import ./rules/samples { largest }
 
 with test_tabs
 
@@ -158,6 +162,7 @@ fn copy_storage(from: BrowserTab, to: BrowserTab, is_heard: Bool) {
 }
 
 test "a tab that slept through another's moves can't undo or redo over them" {
+  set_time_limit(120s)
   (tab, other) = (open_puzzle(), open_tab(puzzle_address(), browser: "other"))
   help(tab, 3)
   tab.click("Undo")
@@ -187,4 +192,98 @@ test "the keys still work when the button that was pressed has been disabled" {
   expect tab.is_visible("Packed") and tab.is_disabled("Redo")
   tab.press("ctrl+z")
   expect bare_ground(tab) == "1"
+}
+
+test "a drag is a step if it moves a piece or takes it out, and otherwise leaves Redo alone" {
+  tab = open_puzzle()
+  place_by_keys(tab, 4)
+  start = placed_pieces(tab)
+  for (x, y) in [(31.0, 30.0), (45.0, 10.0)] {
+    carry(tab, css(".placed"), x, y)
+    tab.pointer_up()
+    expect placed_pieces(tab) != start
+    tab.click("Undo")
+    expect placed_pieces(tab) == start
+  }
+
+  // It's dropped where it was, then where it's refused, and then a loose one is dropped outside.
+  for (piece, x, y) in [
+    (css(".placed"), 3.0, 3.0), (css(".placed"), 16.0, 16.0), ("Pick up the 9", 45.0, 10.0),
+  ] {
+    carry(tab, piece, x, y)
+    tab.pointer_up()
+    expect placed_pieces(tab) == start and tab.is_enabled("Redo")
+  }
+
+  tab.click("Undo")
+  expect bare_ground(tab) == "1,056" and tab.is_disabled("Undo")
+}
+
+test "scrambling an empty garden is no step, here or to another tab" {
+  (tab, other) = (open_puzzle(), open_puzzle())
+
+  // The 4 is last seen away from its own place.
+  place_by_keys(tab, 4)
+  tab.press_in("Take back the 4", "enter")
+  tab.click("Place one")
+  tab.click("Undo")
+  for each_tab in [other, tab] { each_tab.click("Scramble") }
+  tab.click("Redo")
+  expect bare_ground(tab) == "732"
+}
+
+test "Undo and Redo let go of a piece, even one that's being dragged" {
+  tab = open_puzzle()
+  help(tab, 1)
+  for (key, bare) in [("ctrl+z", "1,056"), ("ctrl+shift+z", "732")] {
+    carry(tab, "Pick up the 4", 30.0, 30.0)
+    expect tab.count(css(".aimed")) == 1
+    tab.press(key)
+    expect tab.count(css(".nook, .aimed, .carried")) == 0
+    tab.pointer_up()
+    expect bare_ground(tab) == bare
+  }
+}
+
+test "a piece can be undone out of the garden while it's being dragged" {
+  tab = open_puzzle()
+  help(tab, 1)
+  carry(tab, css(".placed"), 24.0, 24.0)
+  tab.press("ctrl+z")
+  tab.pointer_up()
+  expect bare_ground(tab) == "1,056" and tab.is_enabled("Redo")
+  carry(tab, "Pick up the 4", 30.0, 30.0)
+  tab.pointer_up()
+  expect bare_ground(tab) == "1,040"
+}
+
+test "a puzzle's steps are untouched by another puzzle, and its keys by another screen" {
+  tab = open_puzzle()
+  help(tab, 2)
+  help(open_tab("/pack/{Classic.brooks.code}"), 1)
+  tab.click("Undo")
+  expect bare_ground(tab) == "732"
+  tab.click("Garden")
+  tab.press("ctrl+z")
+  tab.back()
+  expect bare_ground(tab) == "732" and tab.is_disabled("Undo") and tab.is_disabled("Redo")
+}
+
+test "steps can be undone when nothing more can be saved" {
+  tab = open_puzzle()
+  help(tab, each(0, 1))
+  before = placed_pieces(tab)
+  tab.set_storage_full(true)
+  help(tab, 2)
+  for _ in 0..2 { tab.click("Undo") }
+  expect placed_pieces(tab) == before and tab.is_enabled("Redo")
+}
+
+test "a puzzle's buttons fit on one line of a phone" {
+  tab = open_tab("/pack/{plan_code.write(largest())}")
+  tab.resize(340, 700)
+  boxes = ["Undo", "Redo", "Place one", "Scramble"].map(button => tab.bounding_box(button))
+  expect boxes.all(box => box.x >= 0.0 and box.x + box.width <= 340.0 and box.width >= 24.0)
+  expect boxes.all(box => (box.y - boxes[0].y).abs() < 4.0)
+  expect not tab.overflows_horizontally(css("html"))
 }

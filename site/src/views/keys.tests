@@ -110,13 +110,14 @@ test "Enter presses the button that has the focus, unless that's the aimed piece
 // Every button and link but the held piece's own, as they are in `holding_the_one`.
 fn other_controls() -> List<Text> {
   [shed, "Garden", "Album", "Place one", "Scramble", "Copy a link to this puzzle"]
-    + ["Take back the 18"]
+    + ["Undo", "Redo", "Take back the 18"]
     + [15, 14, 10, 9, 8, 7, 4].map(side => "Pick up the {side}")
 }
 
 fn holding_the_one(browser: Str) -> BrowserTab {
   tab = open_tab(puzzle_address(), browser)
-  place_by_keys(tab, 18)
+  for side in [18, 15] { place_by_keys(tab, side) }
+  tab.click("Undo")
   tab.press_in("Pick up the 1", "enter")
   tab
 }

@@ -2,6 +2,9 @@
 .board { container-type: inline-size }
 .board > :global(*) { --unit: min((100cqw - 1rem) / var(--columns), (var(--board-height) + 4rem) / var(--rows)) }
 
+/* On a phone, the buttons go under the heading together. */
+.loose > header { flex-wrap: wrap; row-gap: 0 }
+
 .progress {
   --ink: var(--green-ink);
 

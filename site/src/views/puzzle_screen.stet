@@ -4,6 +4,7 @@ import browser
 import icons { Icon }
 import page
 import router
+import widgets/shortcuts { Command }
 import widgets/toasts
 import ../puzzle { puzzle }
 import ../rules/minutes
@@ -12,8 +13,16 @@ import ../shelf
 import ./frame { Frame }
 import ./ground { Ground }
 import ./hand { Carried, hand }
-import ./keys { Keys }
+import ./keys { Keys, command_for }
 import ./tray { Tray }
+import ./undoing { UndoButtons, redo_keys, undo_keys }
+
+type Way = back | forward
+
+const commands: List<Command<Way>> = [
+  Command { id: :back, label: "Undo", keys: undo_keys },
+  Command { id: :forward, label: "Redo", keys: redo_keys },
+]
 
 pub view PuzzleScreen(code: Text) at "/pack/{code}" in Frame {
   <title>"Packing puzzle · Every Plot a Square"</title>
@@ -30,6 +39,14 @@ view Puzzle(garden: Perfect) {
   live fingers = hand(@game)
 
   fn press(event: KeyboardEvent) {
+    match command_for(event, commands) {
+      some(:back) => @game.go_back()
+      some(:forward) => @game.go_forward()
+      none => steer(event)
+    }
+  }
+
+  fn steer(event: KeyboardEvent) {
     if @game.held is none { return }
     match event.key {
       "ArrowRight" | "ArrowDown" => @game.step_aim(1)
@@ -62,10 +79,16 @@ view Puzzle(garden: Perfect) {
         <Ground game={@game} fingers={@fingers}/>
         <Progress game={@game}/>
       </section>
-      <section class="board" aria-label="The loose plots">
+      <section class="board loose" aria-label="The loose plots">
         <header>
           <h2>"Loose plots"</h2>
           <div class="row" style.--gap="0.1rem">
+            <UndoButtons
+              can_undo={@game.history.can_undo()}
+              can_redo={@game.history.can_redo()}
+              on.undo={@game.go_back()}
+              on.redo={@game.go_forward()}
+            />
             <button
               class="ghost"
               disabled={@game.packing.is_finished()}

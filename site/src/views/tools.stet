@@ -5,6 +5,7 @@ import ../rules/gardeners
 import ../rules/plan { Plan }
 import ../surveyor
 import ../workbench
+import ./undoing { UndoButtons, redo_keys, undo_keys }
 
 pub type Tool = split_down | split_across | remove | hint | undo | redo
 
@@ -13,8 +14,8 @@ pub const commands: List<Command<Tool>> = [
   Command { id: :split_across, label: "Split across", keys: "a" },
   Command { id: :remove, label: "Remove", keys: "r" },
   Command { id: :hint, label: "Hint", keys: "h" },
-  Command { id: :undo, label: "Undo", keys: "mod+z" },
-  Command { id: :redo, label: "Redo", keys: "mod+shift+z" },
+  Command { id: :undo, label: "Undo", keys: undo_keys },
+  Command { id: :redo, label: "Redo", keys: redo_keys },
 ]
 
 pub fn use(tool: Tool) {
@@ -58,24 +59,12 @@ pub view Coach() {
 
 pub view PlanTools() {
   <div class="row" style.--gap="0.1rem">
-    <button
-      class="ghost icon"
-      aria-label="Undo"
-      data-tip="Undo"
-      disabled={not workbench.history.can_undo()}
-      on.click={use(:undo)}
-    >
-      <Icon name={icons.undo_2}/>
-    </button>
-    <button
-      class="ghost icon"
-      aria-label="Redo"
-      data-tip="Redo"
-      disabled={not workbench.history.can_redo()}
-      on.click={use(:redo)}
-    >
-      <Icon name={icons.redo_2}/>
-    </button>
+    <UndoButtons
+      can_undo={workbench.history.can_undo()}
+      can_redo={workbench.history.can_redo()}
+      on.undo={use(:undo)}
+      on.redo={use(:redo)}
+    />
     <button class="ghost" on.click={workbench.change_to(Plan.undivided())}>"Start afresh"</button>
   </div>
 }

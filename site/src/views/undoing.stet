@@ -1,0 +1,26 @@
+// Undo and Redo, which look the same and have the same keys in the sketch and in a puzzle.
+import icons { Icon }
+
+pub const undo_keys = "mod+z"
+pub const redo_keys = "mod+shift+z"
+
+pub view UndoButtons(can_undo: Bool, can_redo: Bool, on.undo, on.redo) {
+  <button
+    class="ghost icon"
+    aria-label="Undo"
+    data-tip="Undo"
+    disabled={not can_undo}
+    on.click={on.undo()}
+  >
+    <Icon name={icons.undo_2}/>
+  </button>
+  <button
+    class="ghost icon"
+    aria-label="Redo"
+    data-tip="Redo"
+    disabled={not can_redo}
+    on.click={on.redo()}
+  >
+    <Icon name={icons.redo_2}/>
+  </button>
+}
