@@ -1,0 +1,42 @@
+import test_tabs { BrowserTab, css, open_blank_tab, open_tab }
+import ../steps { first_cure, garden_size, stamp }
+
+with test_tabs
+
+const another_way = "The album has these squares already, fitted together another way."
+
+fn open_sketch(code: Str) -> BrowserTab {
+  tab = open_blank_tab()
+  tab.store(:local, "plan", `"` + code + `"`)
+  tab.visit("/")
+  tab
+}
+
+fn says_another_way(tab: BrowserTab) -> Bool { tab.has_text(css(".ruling"), another_way) }
+
+test "the verdict says why Brooks's mother's way isn't kept" {
+  tab = open_sketch("B1023C2051A5072E2145D4154G5264F6277H0017J1325I4466L1537K3546M3667")
+  expect (stamp(tab), garden_size(tab)) == ("Refused", "308 × 141") and not says_another_way(tab)
+  tab.click("Flip the junction above Hugo and Bram")
+  expect (stamp(tab), garden_size(tab)) == ("Approved", "112 × 75")
+  expect says_another_way(tab) and tab.texts(css(".tally")) == ["0"]
+  tab.reload()
+  expect says_another_way(tab)
+}
+
+test "it doesn't say so of Brooks's own way" {
+  tab = open_tab("/album")
+  tab.click("Sketch from 112 × 75")
+  expect stamp(tab) == "Approved" and not says_another_way(tab)
+}
+
+test "nor of his garden on its side" {
+  tab = open_sketch("A0628B0436C0014D1134E1041F2768G2637H3567I3355J3143K4253L4062M5265")
+  expect (stamp(tab), garden_size(tab)) == ("Approved", "75 × 112") and not says_another_way(tab)
+}
+
+test "nor of a garden that has just gone in" {
+  tab = open_tab("/")
+  tab.click(first_cure)
+  expect tab.is_visible("New in the album: 65 × 47.") and not says_another_way(tab)
+}
