@@ -90,3 +90,26 @@ pub fn approved(seed: u16) -> Perfect {
   for junction in route { plan = edits.flip(plan, junction) }
   Perfect.of(survey(plan)) else panic("the hints didn't lead to approval")
 }
+
+// One of the eight ways to turn or mirror a plan, with the plots handed to other gardeners.
+pub fn turned(plan: Plan, way: Int) -> Plan {
+  plots = plan.plots.map(plot => {
+    var it = Plot { ..plot, owner: max_plots - 1 - plot.owner }
+    if way % 2 == 1 { (it.left, it.right) = (plan.columns - plot.right, plan.columns - plot.left) }
+    if way / 2 % 2 == 1 { (it.top, it.bottom) = (plan.rows - plot.bottom, plan.rows - plot.top) }
+    if way >= 4 { it.transposed() } else { it }
+  })
+
+  Plan.of(plots.reversed()) else panic("it's still a plan")
+}
+
+// Adds a plot along the top wall, or along the bottom one. An approved garden is never symmetrical,
+// so those are two arrangements of the same squares.
+pub fn two_ways(plan: Plan) -> List<Plan> {
+  owner = Owner(plan.plots.size)
+  lowered = plan.plots.map(plot => Plot { ..plot, top: plot.top + 1, bottom: plot.bottom + 1 })
+  [0, plan.rows + 1].map(top => {
+    added = Plot { owner, left: 0, top, right: plan.columns, bottom: top + 1 }
+    Plan.of(lowered + [added]) else panic("it's still a plan")
+  })
+}

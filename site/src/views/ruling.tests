@@ -1,4 +1,8 @@
+import json
 import test_tabs { BrowserTab, css, open_blank_tab, open_tab }
+import ../rules/album { Album, Classic }
+import ../rules/plan_code
+import ../rules/samples { nine_squares, turned, two_ways }
 import ../steps { first_cure, garden_size, stamp }
 
 with test_tabs
@@ -39,4 +43,25 @@ test "nor of a garden that has just gone in" {
   tab = open_tab("/")
   tab.click(first_cure)
   expect tab.is_visible("New in the album: 65 × 47.") and not says_another_way(tab)
+}
+
+test "it's said just when the album has the squares and not this arrangement, however it's turned" {
+  ways = two_ways(nine_squares())
+  tab = open_sketch(plan_code.write(turned(ways[0], each(0..8))))
+  expect stamp(tab) == "Approved"
+  (same, other) = (plan_code.write(ways[0]), plan_code.write(ways[1]))
+  unrelated = plan_code.write(nine_squares())
+
+  // The album changes as it would in another tab. Only a hand-edited one has both ways.
+  albums: List<List<Text>> = [[], [other], [same], [unrelated, other], [unrelated], [other, same]]
+  for codes in albums {
+    tab.store(:local, "album", json.encode(Album { codes }))
+    expect says_another_way(tab) == (codes.has(other) and not codes.has(same))
+  }
+}
+
+test "it's never said of a classic, however it's turned" {
+  plan = turned(each(Classic.brooks, Classic.duijvestijn).garden().solved.plan, each(0..8))
+  tab = open_sketch(plan_code.write(plan))
+  expect stamp(tab) == "Approved" and not says_another_way(tab)
 }
