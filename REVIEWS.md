@@ -39,6 +39,9 @@ All four have since been fixed.
 
 I tried each of these. They're as the author meant them, or the spec is silent.
 
+The owner has since decided all but the hand-edited album, and README.md has the rules as they are
+now.
+
 - **Should a second arrangement of the same squares go in the album?** The spec says that successful
   plans do. Brooks's mother's way is approved, but isn't kept and the page doesn't say why, because
   the album has those squares already. The other choice is to keep every arrangement that isn't a

@@ -1,5 +1,6 @@
 // The approved plans that a player has found, and two famous ones that every album starts with.
 import json { Json }
+import ./arrangement { is_same_arrangement }
 import ./hints { fewest_plots }
 import ./perfect { Perfect }
 import ./survey { Signature }
@@ -64,6 +65,43 @@ pub fn Album.add(edit self, garden: Perfect) -> Bool {
   if @signatures().has(garden.solved.signature()) { return false }
   @codes.push(garden.code())
   true
+}
+
+// Whether an album has the garden's walls and squares, but only in another arrangement. It's given
+// the album's own gardens, which are slow to solve again.
+pub fn has_another_way(own: [Perfect], garden: Perfect) -> Bool {
+  claim result
+    == ((any twin: Perfect { is_twin(own, garden, twin) }) and every twin: Perfect {
+      if is_twin(own, garden, twin) { not is_same_arrangement(garden.solved, twin.solved) }
+    })
+
+  // It's never said of a garden that the album shows, nor unless the album has those very sides.
+  claim if is_shown(own, garden) { not result }
+  claim if result {
+    any other: Perfect {
+      is_shown(own, other)
+        and is_permutation(
+          other.solved.squares.map(square => square.side),
+          garden.solved.squares.map(square => square.side),
+        )
+    }
+  }
+
+  signature = garden.solved.signature()
+  shown = own + Classic.all.map(classic => classic.garden())
+  prove every other: Perfect { shown.has(other) == is_shown(own, other) }
+  twins = shown.filter(other => other.solved.signature() == signature)
+  prove every other: Perfect { twins.has(other) == is_twin(own, garden, other) }
+  prove if not twins.is_empty() { is_twin(own, garden, twins[0]) }
+  not twins.is_empty() and not twins.any(twin => is_same_arrangement(garden.solved, twin.solved))
+}
+
+spec fn is_shown(own: [Perfect], garden: Perfect) -> Bool {
+  own.has(garden) or any classic in Classic.all { Perfect.read(classic.code) == garden }
+}
+
+spec fn is_twin(own: [Perfect], garden: Perfect, other: Perfect) -> Bool {
+  is_shown(own, other) and other.solved.signature() == garden.solved.signature()
 }
 
 pub fn Album.remove(edit self, garden: Perfect) {

@@ -1,4 +1,5 @@
 // Helps a player to put pieces down. All of it goes through `Packing.place`, which has the rules.
+import ./arrangement { reflections }
 import ./filling
 import ./packing { Packing, Piece }
 import ./square { Square }
@@ -29,7 +30,8 @@ pub fn nook_near(packing: Packing, nooks: [Square], x: F64, y: F64) -> Square? {
 pub fn place_one(edit packing: Packing, answer: Survey) {
   if packing.is_finished() { return }
   placed = packing.placed()
-  goal = reflections(answer).max_by(squares => squares.count(square => placed.has(square)))
+  answers = reflections(answer, may_swap_walls: answer.width == answer.height)
+  goal = answers.max_by(squares => squares.count(square => placed.has(square)))
     else panic("the answer is one of them")
   largest = goal.filter(square => not placed.has(square)).max_by(square => square.side)
     else panic("a piece is loose")
@@ -88,15 +90,4 @@ fn is_snug(packing: Packing, index: Int, square: Square) -> Bool {
 fn distance(square: Square, x: F64, y: F64) -> F64 {
   half = F64(square.side) / 2.0
   (F64(square.x) + half - x).hypot(F64(square.y) + half - y)
-}
-
-fn reflections(answer: Survey) -> List<List<Square>> {
-  var all: List<List<Square>> = [answer.squares]
-  all += all.map(squares => squares.map(it => Square { ..it, x: answer.width - it.side - it.x }))
-  all += all.map(squares => squares.map(it => Square { ..it, y: answer.height - it.side - it.y }))
-  if answer.width == answer.height {
-    all += all.map(squares => squares.map(it => Square { ..it, x: it.y, y: it.x }))
-  }
-
-  all
 }

@@ -95,8 +95,14 @@ pub fn approved(seed: u16) -> Perfect {
 pub fn turned(plan: Plan, way: Int) -> Plan {
   plots = plan.plots.map(plot => {
     var it = Plot { ..plot, owner: max_plots - 1 - plot.owner }
-    if way % 2 == 1 { (it.left, it.right) = (plan.columns - plot.right, plan.columns - plot.left) }
-    if way / 2 % 2 == 1 { (it.top, it.bottom) = (plan.rows - plot.bottom, plan.rows - plot.top) }
+    if way % 2 == 1 {
+      (it.left, it.right) = (plan.columns - plot.right, plan.columns - plot.left)
+    }
+
+    if way / 2 % 2 == 1 {
+      (it.top, it.bottom) = (plan.rows - plot.bottom, plan.rows - plot.top)
+    }
+
     if way >= 4 { it.transposed() } else { it }
   })
 

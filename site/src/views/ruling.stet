@@ -1,6 +1,8 @@
 // What the committee makes of the plan, and the sum that shows no ground was lost.
+import ../rules/album
 import ../rules/gardeners
 import ../rules/minutes
+import ../shelf
 import ../workbench
 
 pub view Ruling() {
@@ -25,6 +27,9 @@ pub view Ruling() {
             for objection in minutes.objections(workbench.verdict) { <li>{objection}</li> }
           </ul>
         }
+      }
+      if workbench.approved is some(garden) and album.has_another_way(shelf.gardens, garden) {
+        <p>"The album has these squares already, fitted together another way."</p>
       }
       if minutes.inside_out_note(workbench.solved) is some(note) {
         <small class="note">{note}</small>
