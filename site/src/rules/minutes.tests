@@ -17,6 +17,15 @@ expect inside_out_note(survey(pinwheel())) is none
 expect inside_out_note(survey(largest()))
   == "Fences slid past each other, so Greta and Yara got new neighbors."
 
+fn lack_in_nine(wish: Wish) -> Text? {
+  lack(wish, Perfect.of(survey(nine_squares())) else panic("it's approved"))
+}
+
+expect lack_in_nine(:approval) is none and lack_in_nine(:walls(32, 33)) is none
+expect lack_in_nine(:walls(104, 105)) == "The walls should be 104 × 105, either way round."
+expect lack_in_nine(:largest(8)) == "Ada has the largest plot, but Ines should have it."
+expect lack_in_nine(:apart(2, 0)) == "Ada and Cleo share a fence of length 3 in the garden."
+
 // With so few sizes, most lists have several ties and a vanished plot or two.
 type Side = Int where 0 <= it <= 9
 type Sides = List<Side> where it.size <= max_plots
