@@ -1,5 +1,6 @@
 // Writes a plan as a short word, for saving and for links. Each plot takes five characters: its
 // gardener's initial, and its four fences in base 36.
+import ./edits { Junction }
 import ./plan { Owner, Plan, Plot }
 
 pub fn write(plan: Plan) -> Text {
@@ -38,6 +39,19 @@ pub fn read(code: Str) -> Plan? {
   }
 
   Plan.of(plots)
+}
+
+// A post takes two characters, which are the upright fence and the level one that meet there.
+pub fn write_post(junction: Junction) -> Text {
+  var code = ""
+  code.push(digit(junction.x))
+  code.push(digit(junction.y))
+  code
+}
+
+// It's none unless the plan has a post there.
+pub fn read_post(code: Str, plan: Plan) -> Junction? {
+  edits.junctions(plan).first_where(junction => write_post(junction) == code)
 }
 
 pub proof fn reads_back(plan: Plan) { claim read(write(plan)) == plan }

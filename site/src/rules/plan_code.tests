@@ -25,3 +25,9 @@ test "a damaged code is refused, or else is another whole plan" (at: u8, damage:
   code = "{whole[..cut]}{damage}{whole[cut + 1..]}"
   expect read(code) is none or read(code)?.plots.size == code.size / 5
 }
+
+test "each post of a plan has a code of its own, and no other code is a post" {
+  plan = stirred(each(0..3), each(2, 13, max_plots))
+  for junction in edits.junctions(plan) { expect read_post(write_post(junction), plan) == junction }
+  expect read_post(each("", "0", "00", "zz", "100"), plan) is none
+}
