@@ -8,7 +8,6 @@ import ./rules/perfect { Perfect }
 import ./rules/plan { Owner, Plan, max_plots }
 import ./rules/plan_code
 import ./rules/survey { survey }
-import ./rules/verdict { judge }
 import ./shelf
 
 // A first visit starts with a quarrel that one flip can settle.
@@ -26,10 +25,9 @@ var last_chosen: Owner = 0
 
 // Some plot is always chosen, even after the last choice has been removed or undone.
 pub live chosen = @plan.plot_of(@last_chosen)?.owner else @plan.plots[0].owner
-pub live junctions = edits.junctions(@plan)
+live junctions = edits.junctions(@plan)
 pub live solved = survey(@plan)
-pub live verdict = judge(@solved.squares)
-pub live approved = Perfect.of(@solved)
+live approved = Perfect.of(@solved)
 
 // The plan is this tab's own from the start, so that a reload brings it back even before an edit.
 task keep_own_plan {

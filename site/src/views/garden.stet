@@ -2,16 +2,18 @@
 import ../rules/gardeners
 import ../rules/layout { Box, Patch }
 import ../rules/minutes
-import ../workbench
+import ../rules/plan { Owner }
+import ../rules/survey { Survey }
+import ../rules/verdict { judge }
 import ./crops { Bed }
 
 const frame = Box { x: 18.0, y: 44.0, width: 500.0, height: 446.0 }
 const slide_ms = 750.0
 
-pub view Garden() {
-  live solved = workbench.solved
-  live goal = layout.fitted(@solved.width, @solved.height, @solved.squares, frame)
-  var shown = layout.rough(workbench.plan, frame)
+pub view Garden(solved: Survey, on.choose: Owner) {
+  live verdict = judge(solved.squares)
+  live goal = layout.fitted(solved.width, solved.height, solved.squares, frame)
+  var shown = layout.rough(solved.plan, frame)
   live walls = @shown.walls
 
   // An edit in the middle of a slide sets off again from wherever the fences have got to.
@@ -33,35 +35,30 @@ pub view Garden() {
     class="garden"
     viewBox="0 0 560 500"
     role="img"
-    aria-label="The garden, which is {minutes.size(@solved.width, @solved.height)}"
+    aria-label="The garden, which is {minutes.size(solved.width, solved.height)}"
   >
     <rect class="walls" x={@walls.x} y={@walls.y} width={@walls.width} height={@walls.height}/>
     for patch in @shown.patches {
-      square = @solved.squares.first_where(found => found.owner == patch.owner) else continue
-      <Bed
-        patch={patch}
-        side={square.side}
-        role="presentation"
-        on.click={workbench.choose(patch.owner)}
-      />
+      square = solved.squares.first_where(found => found.owner == patch.owner) else continue
+      <Bed patch={patch} side={square.side} role="presentation" on.click={on.choose(patch.owner)}/>
     }
     for patch in @shown.patches {
-      if workbench.verdict.tied.any(square => square.owner == patch.owner) {
+      if @verdict.tied.any(square => square.owner == patch.owner) {
         <TieMark box={patch.box}/>
       }
     }
     for patch in @shown.patches {
-      if workbench.verdict.vanished.any(square => square.owner == patch.owner) {
+      if @verdict.vanished.any(square => square.owner == patch.owner) {
         <VanishedMark patch={patch}/>
       }
     }
-    <Tape x={@walls.x} y={@walls.y - 22.0} angle={0} length={@walls.width} reading={@solved.width}/>
+    <Tape x={@walls.x} y={@walls.y - 22.0} angle={0} length={@walls.width} reading={solved.width}/>
     <Tape
       x={@walls.right() + 22.0}
       y={@walls.y}
       angle={90}
       length={@walls.height}
-      reading={@solved.height}
+      reading={solved.height}
     />
   </svg>
 }

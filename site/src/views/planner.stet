@@ -1,4 +1,6 @@
 // The screen on which a plan is made.
+import ../surveyor
+import ../workbench
 import ./frame { Frame }
 import ./garden { Garden }
 import ./guide { Guide }
@@ -19,16 +21,22 @@ pub view Planner() at "/" in Frame {
       <section class="board" aria-label="Your sketch">
         <header><h2>"Your sketch"</h2><PlanTools/></header>
         <Coach/>
-        <Sketch/>
+        <Sketch
+          solved={workbench.solved}
+          chosen={workbench.chosen}
+          advised={if surveyor.advice is some(:flip(junction, _)) { junction } else { none }}
+          on.choose={workbench.choose(value)}
+          on.flip={workbench.flip(value)}
+        />
         <PlotTools/>
       </section>
       <section class="board lawn" aria-label="The garden">
         <header><h2>"The garden"</h2><small>"Solved exactly from your sketch"</small></header>
-        <Garden/>
-        <Ruling/>
+        <Garden solved={workbench.solved} on.choose={workbench.choose(value)}/>
+        <Ruling solved={workbench.solved}/>
       </section>
     </div>
-    <Areas/>
+    <Areas solved={workbench.solved}/>
     <Guide/>
   </div>
 }

@@ -2,11 +2,15 @@
 import ../rules/album
 import ../rules/gardeners
 import ../rules/minutes
+import ../rules/perfect { Perfect }
+import ../rules/survey { Survey }
+import ../rules/verdict { judge }
 import ../shelf
-import ../workbench
 
-pub view Ruling() {
-  live outcome = workbench.verdict.outcome
+pub view Ruling(solved: Survey) {
+  live verdict = judge(solved.squares)
+  live approved = Perfect.of(solved)
+  live outcome = @verdict.outcome
 
   <div class="ruling {@outcome.name}" role="status">
     <strong class="stamp" key={@outcome}>
@@ -19,31 +23,28 @@ pub view Ruling() {
     <div>
       match @outcome {
         :undivided => <p>"One plot is no way to share a garden. Split it."</p>
-        :approved => <p>
-          "All {workbench.plan.plots.size} plots are square, and no two are alike."
-        </p>
+        :approved => <p>"All {solved.plan.plots.size} plots are square, and no two are alike."</p>
         :refused => {
           <ul class="objections">
-            for objection in minutes.objections(workbench.verdict) { <li>{objection}</li> }
+            for objection in minutes.objections(@verdict) { <li>{objection}</li> }
           </ul>
         }
       }
-      if workbench.approved is some(garden) and album.has_another_way(shelf.gardens, garden) {
+      if @approved is some(garden) and album.has_another_way(shelf.gardens, garden) {
         <p>"The album has these squares already, fitted together another way."</p>
       }
-      if minutes.inside_out_note(workbench.solved) is some(note) {
+      if minutes.inside_out_note(solved) is some(note) {
         <small class="note">{note}</small>
       }
     </div>
-    if workbench.approved is some(garden) {
+    if @approved is some(garden) {
       <a class="button primary" href="/pack/{garden.code()}">"Scramble it"</a>
     }
   </div>
 }
 
-pub view Areas() {
-  live solved = workbench.solved
-  live squares = @solved.squares.sorted_by(square => -square.side)
+pub view Areas(solved: Survey) {
+  live squares = solved.squares.sorted_by(square => -square.side)
 
   <section class="areas" aria-label="The plots’ areas">
     for i, square in @squares {
@@ -56,7 +57,7 @@ pub view Areas() {
     <span class="sign">"="</span>
     <span class="term total">
       <b>{@squares.sum(square => square.side * square.side).with_commas()}</b>
-      <small>{minutes.size(@solved.width, @solved.height)}</small>
+      <small>{minutes.size(solved.width, solved.height)}</small>
     </span>
   </section>
 }

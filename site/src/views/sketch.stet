@@ -1,44 +1,58 @@
 // The rough plan, in which every plot has room to be worked on whatever its true size.
 import ../rules/edits { Junction, Stretch }
 import ../rules/gardeners
-import ../rules/plan { Owner, Plot }
-import ../surveyor
-import ../workbench
+import ../rules/plan { Owner, Plan, Plot }
+import ../rules/survey { Survey }
+import ../rules/verdict { judge }
 
-pub view Sketch() {
+pub view Sketch(
+  solved: Survey,
+  chosen: Owner?,
+  advised: Junction?,
+  on.choose: Owner,
+  on.flip: Junction,
+) {
+  live plan = solved.plan
+  live verdict = judge(solved.squares)
+
   <div class="paper">
-    <div
-      class="sketch"
-      tabindex="-1"
-      style.--columns={workbench.plan.columns}
-      style.--rows={workbench.plan.rows}
-    >
-      for i, plot in workbench.plan.plots {
-        <RoughPlot plot={plot} side={workbench.solved.squares[i].side}/>
+    <div class="sketch" tabindex="-1" style.--columns={@plan.columns} style.--rows={@plan.rows}>
+      for i, plot in @plan.plots {
+        <RoughPlot
+          plan={@plan}
+          plot={plot}
+          side={solved.squares[i].side}
+          aria-pressed={chosen == plot.owner}
+          class.offender={@verdict.names(plot.owner)}
+          on.click={on.choose(plot.owner)}
+        />
       }
-      for junction in workbench.junctions.sorted_by(identity) key identity(junction) {
-        <Post junction={junction}/>
+      for junction in edits.junctions(@plan).sorted_by(identity) key identity(junction) {
+        <Post
+          plan={@plan}
+          junction={junction}
+          is_advised={advised == junction}
+          on.flip={on.flip(junction)}
+        />
       }
     </div>
   </div>
 }
 
-view RoughPlot(plot: Plot, side: Int) {
-  is_narrow = across(plot.right - plot.left) < 10.0
+view RoughPlot(plan: Plan, plot: Plot, side: Int, ...button) {
+  is_narrow = across(plan, plot.right - plot.left) < 10.0
   name = if is_narrow { gardeners.initial(plot.owner) } else { gardeners.name(plot.owner) }
   number = side.with_commas()
 
   <button
     class="plain rough"
     aria-label="{gardeners.name(plot.owner)}’s plot, with sides of {number}"
-    aria-pressed={workbench.chosen == plot.owner}
-    on.click={workbench.choose(plot.owner)}
-    class.offender={workbench.verdict.names(plot.owner)}
-    style.left="{across(plot.left)}%"
-    style.top="{down(plot.top)}%"
-    style.width="{across(plot.right - plot.left)}%"
-    style.height="{down(plot.bottom - plot.top)}%"
+    style.left="{across(plan, plot.left)}%"
+    style.top="{down(plan, plot.top)}%"
+    style.width="{across(plan, plot.right - plot.left)}%"
+    style.height="{down(plan, plot.bottom - plot.top)}%"
     style.--crop={gardeners.crop(plot.owner).color}
+    ...
   >
     <span style.--letters={name.size}>{name}</span>
     <b style.--letters={number.size}>{number}</b>
@@ -46,38 +60,37 @@ view RoughPlot(plot: Plot, side: Int) {
 }
 
 // A junction's button, and a picture of its flip that shows while it's pointed at.
-view Post(junction: Junction) {
+view Post(plan: Plan, junction: Junction, is_advised: Bool, on.flip) {
   (before, after) = junction.swing()
-  is_advised = surveyor.advice is some(:flip(advised, _)) and advised == junction
 
   <button
     class="plain post"
     class.advised={is_advised}
     aria-label={label(junction)}
     aria-description={if is_advised { "The gold post" }}
-    style.left="{across(junction.x)}%"
-    style.top="{down(junction.y)}%"
-    on.click={workbench.flip(junction)}
+    style.left="{across(plan, junction.x)}%"
+    style.top="{down(plan, junction.y)}%"
+    on.click={on.flip()}
   ></button>
   <svg class="swing" aria-hidden="true">
-    <Fence class="before" stretch={before}/>
-    <Fence class="after" stretch={after}/>
+    <Fence class="before" plan={plan} stretch={before}/>
+    <Fence class="after" plan={plan} stretch={after}/>
   </svg>
 }
 
-view Fence(stretch: Stretch, ...line) {
+view Fence(plan: Plan, stretch: Stretch, ...line) {
   <line
-    x1="{across(stretch.x1) / 2.0}%"
-    y1="{down(stretch.y1) / 2.0}%"
-    x2="{across(stretch.x2) / 2.0}%"
-    y2="{down(stretch.y2) / 2.0}%"
+    x1="{across(plan, stretch.x1) / 2.0}%"
+    y1="{down(plan, stretch.y1) / 2.0}%"
+    x2="{across(plan, stretch.x2) / 2.0}%"
+    y2="{down(plan, stretch.y2) / 2.0}%"
     ...
   />
 }
 
-fn across(columns: Int) -> F64 { F64(columns) * 100.0 / F64(workbench.plan.columns) }
+fn across(plan: Plan, columns: Int) -> F64 { F64(columns) * 100.0 / F64(plan.columns) }
 
-fn down(rows: Int) -> F64 { F64(rows) * 100.0 / F64(workbench.plan.rows) }
+fn down(plan: Plan, rows: Int) -> F64 { F64(rows) * 100.0 / F64(plan.rows) }
 
 // A flipped junction is still between the same two gardeners, so its button moves with it and keeps
 // the focus. Two plots that make a rectangle have a junction at each end of their fence.
