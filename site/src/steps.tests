@@ -34,3 +34,19 @@ pub fn bed(tab: BrowserTab, name: Str) -> Box {
 pub fn number(tab: BrowserTab, selector: Str, attribute: Str) -> F64 {
   (tab.attribute(css(selector), attribute) else "").to_float() else panic("not a number")
 }
+
+// Flips each junction in turn. One is named as its post is, such as "above Dev and Edith".
+pub fn flip(tab: BrowserTab, junctions: [Str]) {
+  for junction in junctions { tab.click("Flip the junction {junction}") }
+}
+
+// These meet the first commission in par, and with two flips wasted.
+pub const two_flips: [Str; _] = ["above Dev and Edith", "below Edith and Greta"]
+pub const four_flips: [Str; _] = ["above Dev and Edith", "right of Dev and Edith", "above Dev and Edith", "below Edith and Greta"]
+
+pub fn flip_count(tab: BrowserTab) -> Text { tab.texts(css(".flips")).join("") }
+
+// What a commission says of an approved plan.
+pub fn outcome(tab: BrowserTab) -> Text { tab.texts(css(".outcome p")).join(" ") }
+
+pub fn album_count(tab: BrowserTab) -> Text { tab.texts(css(".tally")).join("") }

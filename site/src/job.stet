@@ -1,0 +1,52 @@
+// A commission that's being played. Each tab keeps its own attempt at it.
+import storage
+import ./rules/attempt { Attempt }
+import ./rules/commission { Commission }
+import ./rules/edits { Junction }
+import ./rules/perfect { Perfect }
+import ./rules/survey { survey }
+import ./shelf
+
+pub helper job(commission: Commission) {
+  live saved = storage.slot(
+    "attempt {commission.number()}",
+    Attempt(commission).saved(),
+    area: :session,
+    on.outside_change: catch_up(),
+  )
+
+  pub var attempt = Attempt.resumed(commission, @saved.value)
+
+  pub live solved = survey(@attempt.plan())
+  pub live approved = Perfect.of(@solved)
+  pub live award = @attempt.award()
+
+  pub fn flip(junction: Junction) {
+    @saved.read_again()
+    if @attempt.flip(junction) { arrive() }
+  }
+
+  pub fn go_back() {
+    @saved.read_again()
+    if @attempt.undo() { arrive() }
+  }
+
+  pub fn go_forward() {
+    @saved.read_again()
+    if @attempt.redo() { arrive() }
+  }
+
+  pub fn restart() {
+    @attempt = Attempt(commission)
+    arrive()
+  }
+
+  // Back can return to an older copy of the page, after this tab has played on in a newer one. It
+  // isn't told, so each step begins by looking.
+  fn catch_up() { @attempt = Attempt.resumed(commission, @saved.value) }
+
+  fn arrive() {
+    @saved.set(@attempt.saved())
+    if @approved is some(garden) { shelf.file(garden) }
+  }
+}

@@ -1,0 +1,106 @@
+// The screen on which a commission is played.
+import browser
+import widgets/shortcuts { Command }
+import ../job { job }
+import ../rules/commission { Commission }
+import ../rules/minutes
+import ../rules/plan { Owner }
+import ./frame { Frame }
+import ./garden { Garden }
+import ./keys { Keys, command_for }
+import ./ruling { Areas, Ruling }
+import ./sketch { Sketch }
+import ./undoing { UndoButtons, redo_keys, undo_keys }
+
+type Tool = undo | redo
+
+const commands: List<Command<Tool>> = [
+  Command { id: :undo, label: "Undo", keys: undo_keys },
+  Command { id: :redo, label: "Redo", keys: redo_keys },
+]
+
+pub view CommissionScreen(number: Text) at "/commissions/{number}" in Frame {
+  match Commission.numbered(number) {
+    some(commission) => <Job commission={commission}/>
+    none => {
+      <title>"Commissions · Every Plot a Square"</title>
+      <p class="empty">"There’s no such commission."</p>
+    }
+  }
+}
+
+view Job(commission: Commission) {
+  live game = job(commission)
+
+  // Choosing a plot only helps to find it in the sketch.
+  var chosen: Owner? = none
+
+  fn press(event: KeyboardEvent) {
+    match command_for(event, commands) {
+      some(:undo) => @game.go_back()
+      some(:redo) => @game.go_forward()
+      none => {}
+    }
+  }
+
+  <div class="screen" tabindex="-1">
+    <title>"Commission {commission.number()} · Every Plot a Square"</title>
+    <Keys on.press={press(value)}/>
+    <div class="brief">
+      <p class="lede">
+        "Commission {commission.number()}: "
+        <strong class="wish">{minutes.wording(commission.wish)}</strong>
+      </p>
+      <p class="score">
+        <span class="par">"Par {commission.par}"</span>
+        <b class="flips" role="status">{@game.attempt.flips.with_noun("flip")}</b>
+      </p>
+    </div>
+    <div class="boards">
+      <section class="board" aria-label="Your sketch">
+        <header>
+          <h2>"Your sketch"</h2>
+          <div class="row" style.--gap="0.1rem">
+            <UndoButtons
+              can_undo={@game.attempt.can_undo()}
+              can_redo={@game.attempt.can_redo()}
+              on.undo={@game.go_back()}
+              on.redo={@game.go_forward()}
+            />
+            <button class="ghost" on.click={@game.restart()}>"Restart"</button>
+          </div>
+        </header>
+        <Sketch
+          solved={@game.solved}
+          chosen={@chosen}
+          advised={none}
+          on.choose={@chosen = value}
+          on.flip={@game.flip(value)}
+        />
+        <Outcome game={@game}/>
+      </section>
+      <section class="board lawn" aria-label="The garden">
+        <header><h2>"The garden"</h2><small>"Solved exactly from your sketch"</small></header>
+        <Garden solved={@game.solved} on.choose={@chosen = value}/>
+        <Ruling solved={@game.solved}/>
+      </section>
+    </div>
+    <Areas solved={@game.solved}/>
+  </div>
+}
+
+view Outcome(game: job) {
+  commission = game.attempt.commission
+
+  <div class="outcome" role="status">
+    if game.award is some(award) {
+      <p class="met">"Met in {award.flips.with_noun("flip")}."</p>
+      if commission.next() is some(next) {
+        <a class="button primary" href="/commissions/{next.number()}">"Next commission"</a>
+      }
+    } else if game.approved is some(garden)
+        and minutes.lack(commission.wish, garden) is some(lack) {
+      <p class="lack">{lack}</p>
+    }
+  </div>
+}
