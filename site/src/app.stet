@@ -3,6 +3,7 @@ import ./rules/album { Album }
 import ./rules/packing { Packing }
 import ./shelf
 import ./views/album_screen
+import ./views/commission_list
 import ./views/commission_screen
 import ./views/frame { Frame }
 import ./views/planner

@@ -24,7 +24,7 @@ pub view CommissionScreen(number: Text) at "/commissions/{number}" in Frame {
     some(commission) => <Job commission={commission}/>
     none => {
       <title>"Commissions · Every Plot a Square"</title>
-      <p class="empty">"There’s no such commission."</p>
+      <p class="empty">"There’s no such commission. " <a href="/commissions">"Pick one from the list."</a></p>
     }
   }
 }

@@ -16,6 +16,9 @@ pub view Frame(children: view()) {
         <a href="/" aria-current={if router.segments().is_empty() { "page" }}>
           "Garden"
         </a>
+        <a href="/commissions" aria-current={if router.segments() == ["commissions"] { "page" }}>
+          "Commissions"
+        </a>
         <a
           href="/album"
           aria-label="Album"

@@ -85,7 +85,16 @@ test "Escape lets go of a piece even while a tooltip shows" {
 }
 
 test "the sketch's keys are heard on no other screen" {
-  tab = open_tab(each("/album", "/pack/{Classic.brooks.code}", "/pack/weeds", "/compost"))
+  tab = open_tab(
+    each(
+      "/album",
+      "/commissions",
+      "/commissions/1",
+      "/pack/{Classic.brooks.code}",
+      "/pack/weeds",
+      "/compost",
+    )
+  )
   for step in ["Garden", "Split down", "Split down", "Undo"] { tab.click(step) }
   before = sides(tab)
   for key in ["d", "a", "r", "h", "ctrl+z", "ctrl+shift+z"] {
@@ -109,7 +118,7 @@ test "Enter presses the button that has the focus, unless that's the aimed piece
 
 // Every button and link but the held piece's own, as they are in `holding_the_one`.
 fn other_controls() -> List<Text> {
-  [shed, "Garden", "Album", "Place one", "Scramble", "Copy a link to this puzzle"]
+  [shed, "Garden", "Commissions", "Album", "Place one", "Scramble", "Copy a link to this puzzle"]
     + ["Undo", "Redo", "Take back the 18"]
     + [15, 14, 10, 9, 8, 7, 4].map(side => "Pick up the {side}")
 }

@@ -1,0 +1,32 @@
+// The screen that lists the commissions.
+import ../rules/commission { Commission }
+import ../rules/minutes
+import ../rules/survey { survey }
+import ./frame { Frame }
+import ./portrait { Portrait }
+
+pub view CommissionList() at "/commissions" in Frame {
+  <div class="screen">
+    <title>"Commissions · Every Plot a Square"</title>
+    <p class="lede">
+      "The committee has wishes, and each needs an approved plan. Par is the fewest flips that will do. "
+      <strong>"Make par without a hint for gold."</strong>
+    </p>
+    <ol class="commissions">
+      for commission in Commission.all { <Card commission={commission}/> }
+    </ol>
+  </div>
+}
+
+view Card(commission: Commission) {
+  live start = survey(commission.start())
+
+  <li class="board">
+    <Portrait solved={@start}/>
+    <h2><a href="/commissions/{commission.number()}">"Commission {commission.number()}"</a></h2>
+    <p class="wish">{minutes.wording(commission.wish)}</p>
+    <footer>
+      <span class="par">"Par {commission.par}"</span>
+    </footer>
+  </li>
+}
