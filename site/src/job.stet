@@ -1,5 +1,6 @@
 // A commission that's being played. Each tab keeps its own attempt at it.
 import storage
+import ./medals
 import ./rules/attempt { Attempt }
 import ./rules/commission { Commission }
 import ./rules/edits { Junction }
@@ -47,6 +48,7 @@ pub helper job(commission: Commission) {
 
   fn arrive() {
     @saved.set(@attempt.saved())
+    medals.record(@attempt)
     if @approved is some(garden) { shelf.file(garden) }
   }
 }

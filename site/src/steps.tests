@@ -50,3 +50,9 @@ pub fn flip_count(tab: BrowserTab) -> Text { tab.texts(css(".flips")).join("") }
 pub fn outcome(tab: BrowserTab) -> Text { tab.texts(css(".outcome p")).join(" ") }
 
 pub fn album_count(tab: BrowserTab) -> Text { tab.texts(css(".tally")).join("") }
+
+// Goes to the list of commissions, and reads the results that it has.
+pub fn results(tab: BrowserTab) -> List<Text> {
+  tab.click("Commissions")
+  tab.texts(css(".medal"))
+}

@@ -1,8 +1,10 @@
 // The screen that lists the commissions.
+import ../medals
 import ../rules/commission { Commission }
 import ../rules/minutes
 import ../rules/survey { survey }
 import ./frame { Frame }
+import ./medal { Badge }
 import ./portrait { Portrait }
 
 pub view CommissionList() at "/commissions" in Frame {
@@ -27,6 +29,11 @@ view Card(commission: Commission) {
     <p class="wish">{minutes.wording(commission.wish)}</p>
     <footer>
       <span class="par">"Par {commission.par}"</span>
+      if medals.best(commission) is some(award) {
+        <Badge medal={award.medal}>"{award.medal.title} in {award.flips.with_noun("flip")}"</Badge>
+      } else if not medals.is_loading {
+        <small>"No result yet"</small>
+      }
     </footer>
   </li>
 }

@@ -8,6 +8,7 @@ import ../rules/plan { Owner }
 import ./frame { Frame }
 import ./garden { Garden }
 import ./keys { Keys, command_for }
+import ./medal { Badge }
 import ./ruling { Areas, Ruling }
 import ./sketch { Sketch }
 import ./undoing { UndoButtons, redo_keys, undo_keys }
@@ -95,6 +96,7 @@ view Outcome(game: job) {
   <div class="outcome" role="status">
     if game.award is some(award) {
       <p class="met">"Met in {award.flips.with_noun("flip")}."</p>
+      <Badge medal={award.medal}>{award.medal.title}</Badge>
       if commission.next() is some(next) {
         <a class="button primary" href="/commissions/{next.number()}">"Next commission"</a>
       }
