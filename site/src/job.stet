@@ -1,7 +1,7 @@
 // A commission that's being played. Each tab keeps its own attempt at it.
 import storage
 import ./medals
-import ./rules/attempt { Attempt }
+import ./rules/attempt { Attempt, Hint }
 import ./rules/commission { Commission }
 import ./rules/edits { Junction }
 import ./rules/perfect { Perfect }
@@ -17,6 +17,9 @@ pub helper job(commission: Commission) {
   )
 
   pub var attempt = Attempt.resumed(commission, @saved.value)
+
+  // A hint is about the plan as it was asked for, so the next step puts it away.
+  pub var hint: Hint? = none
 
   pub live solved = survey(@attempt.plan())
   pub live approved = Perfect.of(@solved)
@@ -37,6 +40,13 @@ pub helper job(commission: Commission) {
     if @attempt.redo() { arrive() }
   }
 
+  pub fn ask_for_hint() {
+    @saved.read_again()
+    if @award is not none { return }
+    @hint = @attempt.take_hint()
+    @saved.set(@attempt.saved())
+  }
+
   pub fn restart() {
     @attempt = Attempt(commission)
     arrive()
@@ -44,9 +54,13 @@ pub helper job(commission: Commission) {
 
   // Back can return to an older copy of the page, after this tab has played on in a newer one. It
   // isn't told, so each step begins by looking.
-  fn catch_up() { @attempt = Attempt.resumed(commission, @saved.value) }
+  fn catch_up() {
+    @hint = none
+    @attempt = Attempt.resumed(commission, @saved.value)
+  }
 
   fn arrive() {
+    @hint = none
     @saved.set(@attempt.saved())
     medals.record(@attempt)
     if @approved is some(garden) { shelf.file(garden) }

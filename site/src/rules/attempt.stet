@@ -4,6 +4,7 @@ import json { Json }
 import ./awards { Award }
 import ./commission { Commission }
 import ./edits { Junction }
+import ./par_routes { par_routes }
 import ./plan { Plan }
 import ./plan_code
 
@@ -72,6 +73,23 @@ pub fn Attempt.redo(edit self) -> Bool {
   if not @can_redo() { return false }
   @flips += 1
   true
+}
+
+pub type Hint = flip(Junction) | out_of_reach
+
+// Either answer counts as help.
+pub fn Attempt.take_hint(edit self) -> Hint {
+  claim identical(self, Attempt { ..old self, has_help: true })
+
+  @has_help = true
+  so_far = @posts[..@flips].map(post => "{plan_code.write_post(post)} ").join("")
+  for route in par_routes(@commission) {
+    rest = route.strip_prefix(so_far) else continue
+    post = plan_code.read_post(rest.cut(' ').0, @plan())
+    return :flip(post else panic("a par route has a post that isn't there"))
+  }
+
+  :out_of_reach
 }
 
 // What the attempt wins as it stands.

@@ -60,3 +60,42 @@ test "a garbled attempt starts over" {
   )
   expect Attempt.resumed(:first, SavedAttempt { posts, flips, has_help: true }) == Attempt(:first)
 }
+
+test "following the hints makes par, for silver" {
+  commission = Commission.all[each(0..12)]
+  var attempt = Attempt(commission)
+  while attempt.take_hint() is :flip(junction) { expect attempt.flip(junction) }
+  expect attempt.award()
+    == Award { number: commission.number(), medal: :silver, flips: commission.par }
+}
+
+// Tries every run of up to this many flips.
+fn can_meet(commission: Commission, plan: Plan, flips: Int) -> Bool {
+  if flips <= 0 { return flips == 0 and commission.is_met_by(plan) }
+  edits.junctions(plan).any(junction => can_meet(commission, edits.flip(plan, junction), flips - 1))
+}
+
+// It goes along a par route until two flips are left, and then strays by each pair of flips.
+test "a hint marks a post that makes par if there is one, even after an Undo" {
+  commission = Commission.all[each(0..12)]
+  route = par_routes(commission).last() else panic("there's a route")
+  var attempt = played(commission, route)
+  for _ in 0..2 { _ = attempt.undo() }
+  check_hints(edit attempt)
+}
+
+fn check_hints(edit attempt: Attempt) {
+  (commission, plan) = (attempt.commission, attempt.plan())
+  left = commission.par - attempt.flips
+  match attempt.take_hint() {
+    :flip(junction) => expect can_meet(commission, edits.flip(plan, junction), left - 1)
+    :out_of_reach => expect left == 0 or not can_meet(commission, plan, left)
+  }
+
+  if left == 0 { return }
+  for junction in edits.junctions(plan) {
+    expect attempt.flip(junction)
+    check_hints(edit attempt)
+    expect attempt.undo()
+  }
+}

@@ -11,11 +11,13 @@ import ./keys { Keys, command_for }
 import ./medal { Badge }
 import ./ruling { Areas, Ruling }
 import ./sketch { Sketch }
+import ./tools { Advice }
 import ./undoing { UndoButtons, redo_keys, undo_keys }
 
-type Tool = undo | redo
+type Tool = hint | undo | redo
 
 const commands: List<Command<Tool>> = [
+  Command { id: :hint, label: "Hint", keys: "h" },
   Command { id: :undo, label: "Undo", keys: undo_keys },
   Command { id: :redo, label: "Redo", keys: redo_keys },
 ]
@@ -38,6 +40,7 @@ view Job(commission: Commission) {
 
   fn press(event: KeyboardEvent) {
     match command_for(event, commands) {
+      some(:hint) => @game.ask_for_hint()
       some(:undo) => @game.go_back()
       some(:redo) => @game.go_forward()
       none => {}
@@ -71,10 +74,11 @@ view Job(commission: Commission) {
             <button class="ghost" on.click={@game.restart()}>"Restart"</button>
           </div>
         </header>
+        <Coach game={@game}/>
         <Sketch
           solved={@game.solved}
           chosen={@chosen}
-          advised={none}
+          advised={if @game.hint is some(:flip(junction)) { junction } else { none }}
           on.choose={@chosen = value}
           on.flip={@game.flip(value)}
         />
@@ -88,6 +92,17 @@ view Job(commission: Commission) {
     </div>
     <Areas solved={@game.solved}/>
   </div>
+}
+
+view Coach(game: job) {
+  <Advice is_advising={game.hint is not none} disabled={game.award is not none} on.click={game.ask_for_hint()}>
+    match game.hint {
+      some(:flip(_)) => "Flip the gold post, and par can still be made."
+      some(:out_of_reach) => "Par is out of reach from here. Undo or Restart."
+      none if game.attempt.has_help => "This attempt has had help. Restart to try for gold."
+      none => "Click a round post to flip its junction. A hint rules out gold."
+    }
+  </Advice>
 }
 
 view Outcome(game: job) {

@@ -40,8 +40,9 @@ pub view PlotTools() {
 
 // Says what to do next, which is the surveyor's advice if there is any.
 pub view Coach() {
-  <div class="coach" class.advising={surveyor.advice is not none}>
-    <p role="status">
+  is_advising = surveyor.advice is not none
+
+  <Advice is_advising={is_advising} aria-pressed={is_advising} on.click={use(:hint)}>
       match surveyor.advice {
         none => "Click a round post to flip its junction. Pick a plot to split it."
         some(:thinking) => "The surveyor is pacing it out…"
@@ -50,10 +51,14 @@ pub view Coach() {
         some(:split(more)) => "It can’t be done with fewer than nine plots. Add {more} more."
         some(:stumped) => "The surveyor can’t find a new garden from here. Add or remove a plot."
       }
-    </p>
-    <button class="small" aria-pressed={surveyor.advice is not none} on.click={use(:hint)}>
-      <Icon name={icons.lightbulb}/>"Hint"
-    </button>
+  </Advice>
+}
+
+// A line of advice, and the Hint button.
+pub view Advice(is_advising: Bool, children: view(), ...button) {
+  <div class="coach" class.advising={is_advising}>
+    <p role="status">children()</p>
+    <button class="small" ...><Icon name={icons.lightbulb}/>"Hint"</button>
   </div>
 }
 
