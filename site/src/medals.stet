@@ -10,6 +10,7 @@ live saved = storage.records<Award>("awards")
 live won = @saved.all.values()
 
 pub live is_loading = @saved.is_loading
+pub live are_all_gold = awards.are_all_gold(@won)
 
 pub fn best(commission: Commission) -> Award? { awards.best(@won, commission) }
 

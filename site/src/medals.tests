@@ -1,5 +1,6 @@
 import json
 import test_tabs { BrowserTab, css, open_blank_tab, open_tab }
+import ./rules/commission { Commission }
 import ./steps {
   album_count, flip, flip_count, four_flips, garden_size, outcome, results, stamp, two_flips,
 }
@@ -115,4 +116,33 @@ test "a damaged result costs no other" {
   tab.store_file("awards/2 gold 2", "weeds".bytes)
   tab.reload()
   expect results(tab) == gold_in_two
+}
+
+// Learns the way from the hints, and then goes the same way without them.
+fn win_gold(tab: BrowserTab, commission: Commission) {
+  play(tab, commission.number(), [])
+  var posts = List<Text>()
+  for _ in 0..commission.par {
+    tab.click("Hint")
+    posts.push(tab.name_of(css(".advised")))
+    tab.click(css(".advised"))
+  }
+
+  expect not is_master(tab)
+  tab.back()
+  for step in ["Restart"] + posts { tab.click(step) }
+}
+
+fn is_master(tab: BrowserTab) -> Bool {
+  tab.click("Album")
+  expect tab.count(css(".rosettes li")) == 7
+  tab.texts(css(".won b")).has("Master planner")
+}
+
+test "the twelfth gold wins the seventh rosette" {
+  set_time_limit(120s)
+  tab = open_tab("/")
+  for commission in Commission.all { win_gold(tab, commission) }
+  expect is_master(tab) and is_master(open_tab("/"))
+  expect results(tab) == Commission.all.map(commission => "Gold in {commission.par} flips")
 }

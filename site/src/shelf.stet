@@ -1,6 +1,7 @@
 // The player's album, which is saved in the browser and shared by its tabs.
 import storage
 import widgets/toasts
+import ./medals
 import ./rules/album { Album }
 import ./rules/minutes
 import ./rules/perfect { Perfect }
@@ -10,7 +11,7 @@ live saved = storage.slot("album", Album {})
 pub live contents = @saved.value
 pub live gardens = @contents.gardens()
 pub live signatures = @contents.signatures()
-pub live rosettes = @contents.rosettes()
+pub live rosettes = @contents.rosettes(has_every_gold: medals.are_all_gold)
 
 pub fn file(garden: Perfect) {
   is_new = @saved.change(it => it.add(garden))

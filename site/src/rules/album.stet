@@ -128,16 +128,17 @@ pub fn Album.mark_packed(edit self, garden: Perfect) {
 
 pub fn Album.has_packed(self, garden: Perfect) -> Bool { @packed.has(garden.solved.signature()) }
 
-pub table Rosette | title: Str      | task: Str {
-  peace           | "Peace at last" | "Get a plan approved"
-  thrift          | "Small holding" | "Do it with only nine plots"
-  pair            | "The pair"      | "Find both nine-plot gardens"
-  crowd           | "Full house"    | "Please sixteen gardeners or more"
-  shelf           | "Archivist"     | "Collect ten gardens"
-  packer          | "Green fingers" | "Finish a packing puzzle"
+pub table Rosette | title: Str       | task: Str {
+  peace           | "Peace at last"  | "Get a plan approved"
+  thrift          | "Small holding"  | "Do it with only nine plots"
+  pair            | "The pair"       | "Find both nine-plot gardens"
+  crowd           | "Full house"     | "Please sixteen gardeners or more"
+  shelf           | "Archivist"      | "Collect ten gardens"
+  packer          | "Green fingers"  | "Finish a packing puzzle"
+  master          | "Master planner" | "Win gold in all twelve commissions"
 }
 
-pub fn Album.rosettes(self) -> List<Rosette> {
+pub fn Album.rosettes(self, has_every_gold: Bool = false) -> List<Rosette> {
   gardens = @gardens()
   smallest = gardens.count(garden => garden.plots() == fewest_plots)
   Rosette.all.filter(rosette => match rosette {
@@ -147,5 +148,6 @@ pub fn Album.rosettes(self) -> List<Rosette> {
     :crowd => gardens.any(garden => garden.plots() >= 16)
     :shelf => gardens.size >= 10
     :packer => not @packed.is_empty()
+    :master => has_every_gold
   })
 }

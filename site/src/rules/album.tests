@@ -114,7 +114,8 @@ test "each rosette is won when its task is done, and no sooner" {
   collect(edit album, 12)
   expect album.rosettes() == [:peace, :thrift, :pair, :crowd, :shelf]
   album.mark_packed(Classic.brooks.garden())
-  expect album.rosettes() == Rosette.all
+  expect album.rosettes() == [:peace, :thrift, :pair, :crowd, :shelf, :packer]
+  expect album.rosettes(has_every_gold: true) == Rosette.all
 }
 
 expect Album { codes: [plan_code.write(largest())] }.rosettes() == [:peace, :crowd]

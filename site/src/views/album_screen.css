@@ -11,7 +11,7 @@ h3 { margin: 0; font-size: 1.3rem }
 .cards footer { display: flex; align-items: center; gap: 0.25rem; margin-top: auto; padding-top: 0.25rem }
 .cards footer .icon { margin-inline-start: auto }
 
-.rosettes { display: grid; grid-template-columns: repeat(auto-fit, minmax(10.5rem, 1fr)); gap: 0.75rem; margin-top: 0.75rem }
+.rosettes { display: grid; grid-template-columns: repeat(auto-fit, minmax(9.8rem, 1fr)); gap: 0.75rem; margin-top: 0.75rem }
 .rosettes li { display: flex; align-items: center; gap: 0.5rem; margin: 0; --silk: var(--edge); --boss: var(--desk) }
 .rosettes .won { --silk: #c8402f; --boss: #f3d27a }
 .rosettes svg { flex: none; width: 2.6rem }
