@@ -13,6 +13,7 @@
   --soil: #8a6b4a;
   --fence: #5b4127;
   --chosen: light-dark(#2f6fc0, #8db7ff);
+  --named: light-dark(#7a2fc0, #cfa4ff);
   --gold: #f2b21d;
   --red-ink: light-dark(#b92b23, #ff958a);
   --green-ink: light-dark(#28692b, #9bd88f);

@@ -27,7 +27,9 @@ pub view CommissionScreen(number: Text) at "/commissions/{number}" in Frame {
     some(commission) => <Job commission={commission}/>
     none => {
       <title>"Commissions · Every Plot a Square"</title>
-      <p class="empty">"There’s no such commission. " <a href="/commissions">"Pick one from the list."</a></p>
+      <p class="empty">
+        "There’s no such commission. " <a href="/commissions">"Pick one from the list."</a>
+      </p>
     }
   }
 }
@@ -79,6 +81,7 @@ view Job(commission: Commission) {
           solved={@game.solved}
           chosen={@chosen}
           advised={if @game.hint is some(:flip(junction)) { junction } else { none }}
+          named={commission.wish.named()}
           on.choose={@chosen = value}
           on.flip={@game.flip(value)}
         />
@@ -86,7 +89,7 @@ view Job(commission: Commission) {
       </section>
       <section class="board lawn" aria-label="The garden">
         <header><h2>"The garden"</h2><small>"Solved exactly from your sketch"</small></header>
-        <Garden solved={@game.solved} on.choose={@chosen = value}/>
+        <Garden solved={@game.solved} named={commission.wish.named()} on.choose={@chosen = value}/>
         <Ruling solved={@game.solved}/>
       </section>
     </div>
@@ -95,7 +98,11 @@ view Job(commission: Commission) {
 }
 
 view Coach(game: job) {
-  <Advice is_advising={game.hint is not none} disabled={game.award is not none} on.click={game.ask_for_hint()}>
+  <Advice
+    is_advising={game.hint is not none}
+    disabled={game.award is not none}
+    on.click={game.ask_for_hint()}
+  >
     match game.hint {
       some(:flip(_)) => "Flip the gold post, and par can still be made."
       some(:out_of_reach) => "Par is out of reach from here. Undo or Restart."

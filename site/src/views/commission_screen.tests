@@ -1,4 +1,4 @@
-import test_tabs { BrowserTab, css, open_tab }
+import test_tabs { BrowserTab, css, open_tab, wait }
 import ../steps {
   album_count, flip, flip_count, four_flips, garden_size, outcome, sides, stamp, two_flips,
 }
@@ -148,4 +148,28 @@ test "a garden that's removed stays out of the album until the attempt arrives a
   expect outcome(tab) == "Met in 2 flips." and album_count(tab) == "0"
   for step in ["Undo", "Redo"] { tab.click(step) }
   expect album_count(tab) == "1"
+}
+
+test "the gardeners whom the wish names are marked in both pictures, and nobody else is" {
+  (address, names) = each<(Text, List<Text>)>(
+    ("/", []),
+    ("/commissions/2", []),
+    ("/commissions/3", ["Ines"]),
+    ("/commissions/4", ["Bram", "Cleo"]),
+  )
+  tab = open_tab(address)
+  wait(1s)
+  expect tab.texts(css(".rough.named span")) == names
+  expect tab.count(css(".garden .named")) == names.size
+  for name in names {
+    owner = `[data-owner="` + name + `"]`
+    (x, y) = middle(tab, ".named{owner}")
+    (bed_x, bed_y) = middle(tab, ".bed{owner}")
+    expect (x - bed_x).hypot(y - bed_y) < 1.0
+  }
+}
+
+fn middle(tab: BrowserTab, selector: Str) -> (F64, F64) {
+  box = tab.bounding_box(css(selector))
+  (box.x + box.width / 2.0, box.y + box.height / 2.0)
 }

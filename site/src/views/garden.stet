@@ -10,7 +10,7 @@ import ./crops { Bed }
 const frame = Box { x: 18.0, y: 44.0, width: 500.0, height: 446.0 }
 const slide_ms = 750.0
 
-pub view Garden(solved: Survey, on.choose: Owner) {
+pub view Garden(solved: Survey, named: [Owner] = [], on.choose: Owner) {
   live verdict = judge(solved.squares)
   live goal = layout.fitted(solved.width, solved.height, solved.squares, frame)
   var shown = layout.rough(solved.plan, frame)
@@ -43,6 +43,9 @@ pub view Garden(solved: Survey, on.choose: Owner) {
       <Bed patch={patch} side={square.side} role="presentation" on.click={on.choose(patch.owner)}/>
     }
     for patch in @shown.patches {
+      if named.has(patch.owner) { <NamedMark patch={patch}/> }
+    }
+    for patch in @shown.patches {
       if @verdict.tied.any(square => square.owner == patch.owner) {
         <TieMark box={patch.box}/>
       }
@@ -70,6 +73,24 @@ view TieMark(box: Box) {
     <rect class="stripes" width={box.width} height={box.height}/>
   </g>
 }
+
+// A ribbon in the plot of a gardener whom the wish names. It stays clear of any red tape, and goes
+// round a plot that's too small to hold it.
+view NamedMark(patch: Patch) {
+  (x, y) = patch.box.middle()
+  (width, height) = (ribbon_side(patch.box.width), ribbon_side(patch.box.height))
+
+  <g
+    class="named"
+    data-owner={gardeners.name(patch.owner)}
+    transform="translate({(x - width / 2.0).to_fixed(2)} {(y - height / 2.0).to_fixed(2)})"
+  >
+    <rect width={width} height={height} rx="6"/>
+    <rect class="ribbon" width={width} height={height} rx="6"/>
+  </g>
+}
+
+fn ribbon_side(plot_side: F64) -> F64 { max(plot_side - 14.0, 30.0) }
 
 view VanishedMark(patch: Patch) {
   (x, y) = patch.box.middle()

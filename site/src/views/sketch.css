@@ -46,6 +46,8 @@
   color: var(--red-ink);
 }
 
+.rough.named::after { content: ""; position: absolute; inset: 5px; border: 3px solid var(--named); border-radius: 6px }
+
 /* The button is larger than the post that's drawn in it, to be easy to hit. In a crowded sketch
    it shrinks, so that the plots can still be picked. */
 .post {

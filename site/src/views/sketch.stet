@@ -5,10 +5,12 @@ import ../rules/plan { Owner, Plan, Plot }
 import ../rules/survey { Survey }
 import ../rules/verdict { judge }
 
+// The `named` gardeners are those whom a commission's wish is about.
 pub view Sketch(
   solved: Survey,
   chosen: Owner?,
   advised: Junction?,
+  named: [Owner] = [],
   on.choose: Owner,
   on.flip: Junction,
 ) {
@@ -24,6 +26,8 @@ pub view Sketch(
           side={solved.squares[i].side}
           aria-pressed={chosen == plot.owner}
           class.offender={@verdict.names(plot.owner)}
+          class.named={named.has(plot.owner)}
+          aria-description={if named.has(plot.owner) { "Named in the wish" }}
           on.click={on.choose(plot.owner)}
         />
       }
