@@ -14,7 +14,7 @@ pub table Commission | wish: Wish       | par: Int | code: Str {
   fifth              | :approval        | 3        | "A0031B3052C0133D3254E0316F1326G2335H3445I4456J2546"
   sixth              | :walls(127, 209) | 3        | "A0041B4062C0142D0214E1233F3255G5265H1324I2335J0426K2566"
   seventh            | :largest(4)      | 4        | "A0031B3071C0113D1142E4154F5164G6175H1223I2244J0325K2465"
-  eighth             | :apart(8, 9)     | 4        | "A0031B3061C6075D0116E1124F2162G2244H4253I5263J4364K1465L1576"
+  eighth             | :apart(1, 7)     | 4        | "A0012B1022C2031D3051E5073F2144G4155H0224I5365J6376K0446L4566"
   ninth              | :approval        | 4        | "A0031B3063C0112D1133E0213F0325G2344H4355I5366J2445K0556"
   tenth              | :walls(288, 305) | 5        | "A0041B4064C0123D2142E2244F0317G1325H2465I1556J5567K1637L3657"
   eleventh           | :largest(3)      | 5        | "A0013B1021C2031D3043E4054F5072G1133H5265I6276J0344K0455L0566"

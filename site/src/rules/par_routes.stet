@@ -18,7 +18,7 @@ pub fn par_routes(commission: Commission) -> List<Text> {
     :fifth => ["01 02 40", "01 40 02", "31 02 40", "31 40 02"]
     :sixth => ["52 52 42", "55 52 42"]
     :seventh => ["51 51 61 41", "54 51 61 41"]
-    :eighth => ["01 61 62 60", "61 01 62 60", "61 62 01 60", "61 62 60 01"]
+    :eighth => ["04 21 20 30", "21 04 20 30", "21 20 04 30", "21 20 30 04"]
     :ninth => [
       "03 13 11 25", "03 13 25 11", "03 25 13 11", "13 03 02 23", "13 03 02 25", "13 03 23 02",
       "13 03 25 02", "13 25 03 02", "25 13 03 02",

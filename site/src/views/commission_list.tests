@@ -14,7 +14,7 @@ test "the list has all twelve commissions, each with its picture, wish and par" 
     "Any approved plan",
     "Walls of 127 × 209, either way round",
     "Edith has the largest plot",
-    "Ines and Jun share no fence (a corner isn’t one)",
+    "Bram and Hugo share no fence (a corner isn’t one)",
     "Any approved plan",
     "Walls of 288 × 305, either way round",
     "Dev has the largest plot",
