@@ -1,5 +1,6 @@
-import test_tabs { css, open_tab }
+import test_tabs { BrowserTab, css, open_tab, wait }
 import ./rules/album { Classic }
+import ./steps { first_cure }
 
 with test_tabs
 
@@ -33,11 +34,53 @@ test "the shed can be repainted" {
 
 test "every screen fits a phone" {
   tab = open_tab("/album")
-  tab.resize(340, 700)
-  for step in ["Sketch from 112 × 112", "Scramble it", "Album"] {
+  tab.resize(each(340, 390), 700)
+  for step in ["Sketch from 112 × 112", "Scramble it", "Album", "Commissions", "Commission 12"] {
     tab.click(step)
     expect not tab.overflows_horizontally(css("html"))
   }
+}
+
+fn is_in_sight(tab: BrowserTab, selector: Str) -> Bool {
+  box = tab.bounding_box(css(selector))
+  box.height > 0.0
+    and box.x >= 0.0
+    and box.y >= 0.0
+    and box.x + box.width <= 390.0
+    and box.y + box.height <= 800.0
+}
+
+fn open_on_phone(address: Str) -> BrowserTab {
+  tab = open_tab(address)
+  tab.resize(390, 800)
+  tab.set_frame_rate(4)
+  tab
+}
+
+test "a phone shows the stamp and the walls' size with the whole sketch" {
+  tab = open_on_phone("/")
+  expect tab.texts(css(".gist > *")) == ["Refused", "101 × 94"]
+  expect ["nav", ".paper", ".gist"].all(part => is_in_sight(tab, part))
+  tab.click(first_cure)
+  wait(1s)
+  expect tab.texts(css(".gist > *")) == ["Approved", "65 × 47"] and is_in_sight(tab, ".gist")
+  expect not tab.bounding_box(css(".toast")).overlaps(tab.bounding_box(css(".gist")))
+}
+
+test "in a commission it shows the wish and the count too, even from far down the list" {
+  (number, size) = each((4, "85 × 83"), (12, "306 × 457"))
+  tab = open_on_phone("/commissions")
+  tab.click("Commission {number}")
+  expect tab.texts(css(".flips, .gist > *")) == ["0 flips", "Refused", size]
+  expect ["nav", ".wish", ".flips", ".paper", ".gist", ".outcome"].all(
+    part => is_in_sight(tab, part)
+  )
+}
+
+test "the header is still one row on a phone" {
+  tab = open_on_phone("/")
+  (title, links) = (tab.bounding_box(css("h1")), tab.bounding_box(css("nav")))
+  expect title.x + title.width <= links.x and links.y < title.y + title.height
 }
 
 test "clicking at random never breaks the page" {
@@ -45,4 +88,11 @@ test "clicking at random never breaks the page" {
   tab = open_tab(each("/", "/album", "/pack/{Classic.brooks.code}"))
   tab.set_frame_rate(4)
   tab.run_random_steps(80)
+}
+
+test "nor does it break a commission" {
+  set_time_limit(120s)
+  tab = open_tab("/commissions/4")
+  tab.set_frame_rate(4)
+  tab.run_random_steps(60)
 }

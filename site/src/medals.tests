@@ -1,4 +1,3 @@
-import json
 import test_tabs { BrowserTab, css, open_blank_tab, open_tab }
 import ./rules/commission { Commission }
 import ./steps {

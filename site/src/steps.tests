@@ -42,7 +42,13 @@ pub fn flip(tab: BrowserTab, junctions: [Str]) {
 
 // These meet the first commission in par, and with two flips wasted.
 pub const two_flips: [Str; _] = ["above Dev and Edith", "below Edith and Greta"]
-pub const four_flips: [Str; _] = ["above Dev and Edith", "right of Dev and Edith", "above Dev and Edith", "below Edith and Greta"]
+
+pub const four_flips: [Str; _] = [
+  "above Dev and Edith",
+  "right of Dev and Edith",
+  "above Dev and Edith",
+  "below Edith and Greta",
+]
 
 pub fn flip_count(tab: BrowserTab) -> Text { tab.texts(css(".flips")).join("") }
 

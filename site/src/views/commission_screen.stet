@@ -9,7 +9,7 @@ import ./frame { Frame }
 import ./garden { Garden }
 import ./keys { Keys, command_for }
 import ./medal { Badge }
-import ./ruling { Areas, Ruling }
+import ./ruling { Areas, Gist, Ruling }
 import ./sketch { Sketch }
 import ./tools { Advice }
 import ./undoing { UndoButtons, redo_keys, undo_keys }
@@ -85,6 +85,7 @@ view Job(commission: Commission) {
           on.choose={@chosen = value}
           on.flip={@game.flip(value)}
         />
+        <Gist solved={@game.solved}/>
         <Outcome game={@game}/>
       </section>
       <section class="board lawn" aria-label="The garden">

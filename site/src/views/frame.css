@@ -11,7 +11,13 @@ nav a[aria-current] { background: var(--primary); color: var(--primary-foregroun
 
 @media (max-width: 46rem) {
   header { column-gap: 0.4rem }
-  h1 { font-size: clamp(1.05rem, 4.8vw, 1.6rem) }
+  h1 { font-size: clamp(1.05rem, 3.6vw, 1.6rem) }
   nav { gap: 0 }
   nav a { padding-inline: 0.55rem; font-size: 0.85rem }
+}
+
+/* On a phone the title takes two lines, to leave room for the links beside it. */
+@media (max-width: 30rem) {
+  h1 { flex: 1 1 4.7rem; font-size: 1rem; line-height: 1.05; text-wrap: balance }
+  nav a { padding-inline: 0.4rem; font-size: 0.8rem }
 }

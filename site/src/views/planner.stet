@@ -5,7 +5,7 @@ import ./frame { Frame }
 import ./garden { Garden }
 import ./guide { Guide }
 import ./keys { Keys, command_for }
-import ./ruling { Areas, Ruling }
+import ./ruling { Areas, Gist, Ruling }
 import ./sketch { Sketch }
 import ./tools { Coach, PlanTools, PlotTools }
 
@@ -28,6 +28,7 @@ pub view Planner() at "/" in Frame {
           on.choose={workbench.choose(value)}
           on.flip={workbench.flip(value)}
         />
+        <Gist solved={workbench.solved}/>
         <PlotTools/>
       </section>
       <section class="board lawn" aria-label="The garden">

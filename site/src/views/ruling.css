@@ -1,4 +1,7 @@
 .ruling { display: flex; flex-wrap: wrap; align-items: center; justify-content: center; gap: 0.5rem 1rem; min-height: 3.5rem; --ink: var(--muted-foreground) }
+.gist { display: none; align-items: center; justify-content: center; gap: 1rem; --ink: var(--muted-foreground) }
+.gist .stamp { padding-block: 0; font-size: 0.95rem }
+.gist b { font: 700 1.15rem var(--font-heading); white-space: nowrap }
 .refused { --ink: var(--red-ink) }
 .approved { --ink: var(--green-ink) }
 .ruling p, .objections { margin: 0; padding: 0; list-style: none }
@@ -11,3 +14,7 @@
 .term { display: grid; min-width: 2.6rem; border-bottom: 4px solid var(--fence); text-align: center; line-height: 1.25 }
 .term b { font: 700 1.15rem/1.25 var(--font-heading) }
 .term small { color: var(--muted-foreground) }
+
+@media (max-width: 46rem) {
+  .gist { display: flex }
+}

@@ -4,7 +4,7 @@ import ../rules/gardeners
 import ../rules/minutes
 import ../rules/perfect { Perfect }
 import ../rules/survey { Survey }
-import ../rules/verdict { judge }
+import ../rules/verdict { Outcome, judge }
 import ../shelf
 
 pub view Ruling(solved: Survey) {
@@ -13,13 +13,7 @@ pub view Ruling(solved: Survey) {
   live outcome = @verdict.outcome
 
   <div class="ruling {@outcome.name}" role="status">
-    <strong class="stamp" key={@outcome}>
-      match @outcome {
-        :undivided => "Pending"
-        :refused => "Refused"
-        :approved => "Approved"
-      }
-    </strong>
+    <Stamp outcome={@outcome}/>
     <div>
       match @outcome {
         :undivided => <p>"One plot is no way to share a garden. Split it."</p>
@@ -41,6 +35,26 @@ pub view Ruling(solved: Survey) {
       <a class="button primary" href="/pack/{garden.code()}">"Scramble it"</a>
     }
   </div>
+}
+
+// On a phone the ruling is out of sight below the garden, so its gist is repeated by the sketch.
+pub view Gist(solved: Survey) {
+  live outcome = judge(solved.squares).outcome
+
+  <div class="gist {@outcome.name}" aria-hidden="true">
+    <Stamp outcome={@outcome}/>
+    <b>{minutes.size(solved.width, solved.height)}</b>
+  </div>
+}
+
+view Stamp(outcome: Outcome) {
+  <strong class="stamp" key={outcome}>
+    match outcome {
+      :undivided => "Pending"
+      :refused => "Refused"
+      :approved => "Approved"
+    }
+  </strong>
 }
 
 pub view Areas(solved: Survey) {

@@ -46,7 +46,9 @@
   color: var(--red-ink);
 }
 
-.rough.named::after { content: ""; position: absolute; inset: 5px; border: 3px solid var(--named); border-radius: 6px }
+.rough.named { isolation: isolate }
+.rough.named span { padding-inline: 0.15em; border-radius: 0.3em; background: var(--named); color: var(--paper) }
+.rough.named::after { content: ""; position: absolute; inset: clamp(1px, 4cqmin, 5px); z-index: -1; border: clamp(2px, 4cqmin, 3px) solid var(--named); border-radius: 6px }
 
 /* The button is larger than the post that's drawn in it, to be easy to hit. In a crowded sketch
    it shrinks, so that the plots can still be picked. */

@@ -43,14 +43,14 @@ pub view Coach() {
   is_advising = surveyor.advice is not none
 
   <Advice is_advising={is_advising} aria-pressed={is_advising} on.click={use(:hint)}>
-      match surveyor.advice {
-        none => "Click a round post to flip its junction. Pick a plot to split it."
-        some(:thinking) => "The surveyor is pacing it out…"
-        some(:flip(_, 1)) => "Flip the gold post for a garden that’s new to your album."
-        some(:flip(_, flips)) => "Follow the gold post. A new garden is {flips} flips away."
-        some(:split(more)) => "It can’t be done with fewer than nine plots. Add {more} more."
-        some(:stumped) => "The surveyor can’t find a new garden from here. Add or remove a plot."
-      }
+    match surveyor.advice {
+      none => "Click a round post to flip its junction. Pick a plot to split it."
+      some(:thinking) => "The surveyor is pacing it out…"
+      some(:flip(_, 1)) => "Flip the gold post for a garden that’s new to your album."
+      some(:flip(_, flips)) => "Follow the gold post. A new garden is {flips} flips away."
+      some(:split(more)) => "It can’t be done with fewer than nine plots. Add {more} more."
+      some(:stumped) => "The surveyor can’t find a new garden from here. Add or remove a plot."
+    }
   </Advice>
 }
 
