@@ -16,7 +16,7 @@ pub live rosettes = @contents.rosettes(has_every_gold: medals.are_all_gold)
 pub fn file(garden: Perfect) {
   is_new = @saved.change(it => it.add(garden))
   if is_new and not @saved.has_failed {
-    toasts.show("New in the album: {size_of(garden)}.", kind: :success)
+    toasts.show("New in the album: {unbroken_size(garden)}.", kind: :success)
   }
 }
 
@@ -24,7 +24,7 @@ pub action throw_out(garden: Perfect) {
   overlap if running
 
   @saved.change(it => it.remove(garden))
-  if await toasts.show_with_button("Removed {size_of(garden)} from the album.", "Put it back") {
+  if await toasts.show_with_button("Removed {unbroken_size(garden)} from the album.", "Put it back") {
     _ = @saved.change(it => it.add(garden))
   }
 }
@@ -32,3 +32,6 @@ pub action throw_out(garden: Perfect) {
 pub fn mark_packed(garden: Perfect) { @saved.change(it => it.mark_packed(garden)) }
 
 pub fn size_of(garden: Perfect) -> Text { minutes.size(garden.solved.width, garden.solved.height) }
+
+// A toast takes no markup, so only its spaces can keep a size on one line.
+fn unbroken_size(garden: Perfect) -> Text { size_of(garden).replace(" ", "\u{a0}") }

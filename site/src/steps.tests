@@ -5,6 +5,7 @@ import ./rules/layout { Box }
 // These two flips each settle the opening quarrel, with gardens of 65 × 47 and 57 × 55.
 pub const first_cure = "Flip the junction right of Edith and Jun"
 pub const second_cure = "Flip the junction below Greta and Dev"
+pub const first_cure_notice = "New in the album: 65\u{a0}×\u{a0}47."
 
 pub fn garden_size(tab: BrowserTab) -> Text { tab.texts(css(".tape text")).join(" × ") }
 

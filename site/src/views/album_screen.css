@@ -1,6 +1,6 @@
 ul { margin: 0; padding: 0; list-style: none; outline: none }
 h2 { margin: 0.5rem 0 0; font-size: 1.4rem }
-h3 { margin: 0; font-size: 1.3rem }
+h3 { margin: 0; font-size: 1.3rem; white-space: nowrap }
 
 .nothing { margin: 0; padding: 2rem 1rem; border: 2px dashed var(--edge); border-radius: 14px; text-align: center }
 

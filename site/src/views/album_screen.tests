@@ -1,5 +1,5 @@
 import test_tabs { BrowserTab, css, open_tab, role }
-import ../steps { first_cure, garden_size, second_cure, stamp }
+import ../steps { first_cure, first_cure_notice, garden_size, second_cure, stamp }
 
 with test_tabs
 
@@ -40,7 +40,7 @@ test "finding a garden again doesn't add it twice" {
   tab = open_tab("/")
   for step in [first_cure, "Undo", "Redo", "Undo", first_cure] { tab.click(step) }
   expect tab.texts(css(".tally")) == ["1"]
-  expect tab.is_visible("New in the album: 65 × 47.") and tab.count(css(".toast")) == 1
+  expect tab.is_visible(first_cure_notice) and tab.count(css(".toast")) == 1
 }
 
 test "a garden that's removed can be put back" {
@@ -118,7 +118,7 @@ test "the page doesn't claim to have kept a plan that it couldn't save" {
   tab = open_tab("/")
   tab.set_storage_full(true)
   tab.click(first_cure)
-  expect stamp(tab) == "Approved" and not tab.is_visible("New in the album: 65 × 47.")
+  expect stamp(tab) == "Approved" and not tab.is_visible(first_cure_notice)
 }
 
 test "a reload doesn't swap a tab's sketch for another's" {

@@ -6,6 +6,7 @@ import ../rules/survey { survey }
 import ./frame { Frame }
 import ./medal { Badge }
 import ./portrait { Portrait }
+import ./sizes { Unbroken }
 
 pub view CommissionList() at "/commissions" in Frame {
   <div class="screen">
@@ -26,7 +27,7 @@ view Card(commission: Commission) {
   <li class="board">
     <Portrait solved={@start}/>
     <h2><a href="/commissions/{commission.number()}">"Commission {commission.number()}"</a></h2>
-    <p class="wish">{minutes.wording(commission.wish)}</p>
+    <p class="wish"><Unbroken text={minutes.wording(commission.wish)}/></p>
     <footer>
       <span class="par">"Par {commission.par}"</span>
       if medals.best(commission) is some(award) {

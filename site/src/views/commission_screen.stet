@@ -10,6 +10,7 @@ import ./garden { Garden }
 import ./keys { Keys, command_for }
 import ./medal { Badge }
 import ./ruling { Areas, Gist, Ruling }
+import ./sizes { Unbroken }
 import ./sketch { Sketch }
 import ./tools { Advice }
 import ./undoing { UndoButtons, redo_keys, undo_keys }
@@ -55,7 +56,7 @@ view Job(commission: Commission) {
     <div class="brief">
       <p class="lede">
         "Commission {commission.number()}: "
-        <strong class="wish">{minutes.wording(commission.wish)}</strong>
+        <strong class="wish"><Unbroken text={minutes.wording(commission.wish)}/></strong>
       </p>
       <p class="score">
         <span class="par">"Par {commission.par}"</span>
@@ -125,7 +126,7 @@ view Outcome(game: job) {
       }
     } else if game.approved is some(garden)
         and minutes.lack(commission.wish, garden) is some(lack) {
-      <p class="lack">{lack}</p>
+      <p class="lack"><Unbroken text={lack}/></p>
     }
   </div>
 }

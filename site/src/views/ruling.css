@@ -13,7 +13,7 @@
 .sign { color: var(--muted-foreground) }
 .term { display: grid; min-width: 2.6rem; border-bottom: 4px solid var(--fence); text-align: center; line-height: 1.25 }
 .term b { font: 700 1.15rem/1.25 var(--font-heading) }
-.term small { color: var(--muted-foreground) }
+.term small { color: var(--muted-foreground); white-space: nowrap }
 
 @media (max-width: 46rem) {
   .gist { display: flex }

@@ -6,6 +6,7 @@ import ../rules/perfect { Perfect }
 import ../rules/survey { Survey }
 import ../rules/verdict { Outcome, judge }
 import ../shelf
+import ./sizes { Unbroken }
 
 pub view Ruling(solved: Survey) {
   live verdict = judge(solved.squares)
@@ -20,7 +21,7 @@ pub view Ruling(solved: Survey) {
         :approved => <p>"All {solved.plan.plots.size} plots are square, and no two are alike."</p>
         :refused => {
           <ul class="objections">
-            for objection in minutes.objections(@verdict) { <li>{objection}</li> }
+            for objection in minutes.objections(@verdict) { <li><Unbroken text={objection}/></li> }
           </ul>
         }
       }

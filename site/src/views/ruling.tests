@@ -3,7 +3,7 @@ import test_tabs { BrowserTab, css, open_blank_tab, open_tab }
 import ../rules/album { Album, Classic }
 import ../rules/plan_code
 import ../rules/samples { nine_squares, turned, two_ways }
-import ../steps { first_cure, garden_size, stamp }
+import ../steps { first_cure, first_cure_notice, garden_size, stamp }
 
 with test_tabs
 
@@ -42,7 +42,7 @@ test "nor of his garden on its side" {
 test "nor of a garden that has just gone in" {
   tab = open_tab("/")
   tab.click(first_cure)
-  expect tab.is_visible("New in the album: 65 × 47.") and not says_another_way(tab)
+  expect tab.is_visible(first_cure_notice) and not says_another_way(tab)
 }
 
 test "it's said just when the album has the squares and not this arrangement, however it's turned" {

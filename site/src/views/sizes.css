@@ -1,0 +1,1 @@
+.size { white-space: nowrap }
