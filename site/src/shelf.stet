@@ -24,7 +24,10 @@ pub action throw_out(garden: Perfect) {
   overlap if running
 
   @saved.change(it => it.remove(garden))
-  if await toasts.show_with_button("Removed {unbroken_size(garden)} from the album.", "Put it back") {
+  if await toasts.show_with_button(
+    "Removed {unbroken_size(garden)} from the album.",
+    "Put it back",
+  ) {
     _ = @saved.change(it => it.add(garden))
   }
 }

@@ -19,9 +19,13 @@ pub type Attempt {
 }
   claim 0 <= @flips <= @posts.size and @plans.size == @posts.size + 1
   claim plan_code.read(@commission.code) == @plans[0]
-  claim every i, post in @posts {
-    edits.junctions(@plans[i]).has(post) and @plans[i + 1] == edits.flip(@plans[i], post)
-  }
+  claim every i, post in @posts { is_flip(@plans[i], post, @plans[i + 1]) }
+
+// Whether `before` has that post, and flipping it gives `after`.
+pub spec fn is_flip(before: Plan, post: Junction, after: Plan) -> Bool {
+  (edits.junctions(before) returns _ and edits.junctions(before).has(post))
+    and (edits.flip(before, post) returns _ and edits.flip(before, post) == after)
+}
 
 pub fn Attempt.new(commission: Commission) -> Attempt {
   claim result.commission == commission and result.posts.is_empty() and not result.has_help
