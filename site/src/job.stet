@@ -25,6 +25,9 @@ pub helper job(commission: Commission) {
   pub live approved = Perfect.of(@solved)
   pub live award = @attempt.award()
 
+  // An attempt is saved at once but its result a moment later, so a reload can come between them.
+  task record_again { medals.record(@attempt) }
+
   pub fn flip(junction: Junction) {
     @saved.read_again()
     if @attempt.flip(junction) { arrive() }

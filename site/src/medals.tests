@@ -109,6 +109,14 @@ test "tabs that win at the same moment lose nothing, whichever saves last" {
   expect results(tab) == gold_in_two
 }
 
+test "a result that a reload kept from being saved is saved then" {
+  tab = open_tab("/commissions/1")
+  flip(tab, two_flips)
+  tab.store_file("awards/1 gold 2", none)
+  tab.reload()
+  expect results(tab) == gold_in_two
+}
+
 test "a damaged result costs no other" {
   tab = open_tab("/commissions/1")
   flip(tab, two_flips)
