@@ -35,5 +35,7 @@ pub fn Commission.start(self) -> Plan {
 }
 
 pub fn Commission.is_met_by(self, plan: Plan) -> Bool {
+  claim result == any garden: Perfect { garden.solved == survey(plan) and @wish.is_met_by(garden) }
+
   Perfect.of(survey(plan)) is some(garden) and @wish.is_met_by(garden)
 }
