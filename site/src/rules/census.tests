@@ -6,7 +6,7 @@ import ./survey { survey }
 import ./verdict { judge }
 
 // One plan for each arrangement that flips can reach.
-fn arrangements(plots: Int) -> List<Plan> {
+pub fn arrangements(plots: Int) -> List<Plan> {
   var found: List<Plan> = [stirred(0, plots)], next = 0
   var seen = Set.of([arrangement_of(found[0])])
   while next < found.size {
