@@ -1,11 +1,18 @@
 // What the page tests have in common.
-import test_tabs { BrowserTab, css }
+import test_tabs { BrowserTab, css, open_blank_tab }
 import ./rules/layout { Box }
 
 // These two flips each settle the opening quarrel, with gardens of 65 × 47 and 57 × 55.
 pub const first_cure = "Flip the junction right of Edith and Jun"
 pub const second_cure = "Flip the junction below Greta and Dev"
 pub const first_cure_notice = "New in the album: 65\u{a0}×\u{a0}47."
+
+pub fn open_sketch(code: Str) -> BrowserTab {
+  tab = open_blank_tab()
+  tab.store(:local, "plan", `"` + code + `"`)
+  tab.visit("/")
+  tab
+}
 
 pub fn garden_size(tab: BrowserTab) -> Text { tab.texts(css(".tape text")).join(" × ") }
 

@@ -7,6 +7,7 @@ import ./rules/gardeners
 import ./rules/perfect { Perfect }
 import ./rules/plan { Owner, Plan, max_plots }
 import ./rules/plan_code
+import ./rules/redraw { redraw }
 import ./rules/survey { survey }
 import ./shelf
 
@@ -59,6 +60,10 @@ pub fn remove() {
     none =>
       toasts.show("{gardeners.name(@chosen)}’s plot is hemmed in. Flip one of its corners first.")
   }
+}
+
+pub fn match_garden() {
+  if redraw(@solved) is some(next) { change_to(next) }
 }
 
 pub fn go_back() {

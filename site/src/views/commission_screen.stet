@@ -92,7 +92,12 @@ view Job(commission: Commission) {
       <section class="board lawn" aria-label="The garden">
         <header><h2>"The garden"</h2><small>"Solved exactly from your sketch"</small></header>
         <Garden solved={@game.solved} named={commission.wish.named()} on.choose={@chosen = value}/>
-        <Ruling solved={@game.solved}/>
+        <Ruling solved={@game.solved}>
+          // A result is only for a plan that was reached by flips, and a redrawn one isn't.
+          <small class="muted">
+            "A commission allows only flips, so its sketch can’t be redrawn."
+          </small>
+        </Ruling>
       </section>
     </div>
     <Areas solved={@game.solved}/>

@@ -39,6 +39,14 @@ test "nothing but a flip changes a commission's sketch" {
   expect garden_size(tab) == "101 × 94" and tab.texts(css(".whose")) == ["Ada’s plot"]
 }
 
+test "a commission says when fences have slid, and why it has no Redraw" {
+  why = "A commission allows only flips, so its sketch can’t be redrawn."
+  tab = open_tab("/commissions/4")
+  expect not tab.is_visible(why)
+  flip(tab, ["above Cleo and Dev"])
+  expect tab.count(css(".note")) == 1 and tab.is_visible(why) and not tab.is_visible("Redraw")
+}
+
 test "a flip that swings a fence back counts, and flipping can go on after the wish is met" {
   tab = open_tab("/commissions/1")
   flip(tab, four_flips[..2])

@@ -1,4 +1,5 @@
 // The screen on which a plan is made.
+import icons { Icon }
 import ../surveyor
 import ../workbench
 import ./frame { Frame }
@@ -6,10 +7,15 @@ import ./garden { Garden }
 import ./guide { Guide }
 import ./keys { Keys, command_for }
 import ./ruling { Areas, Gist, Ruling }
-import ./sketch { Sketch }
+import ./sketch { Sketch, sketch_id }
 import ./tools { Coach, PlanTools, PlotTools }
 
 pub view Planner() at "/" in Frame {
+  fn redraw() {
+    workbench.match_garden()
+    Window.focus(sketch_id)
+  }
+
   <div class="screen" tabindex="-1">
     <title>"Every Plot a Square"</title>
     <Keys on.press={if command_for(value, tools.commands) is some(tool) { tools.use(tool) }}/>
@@ -34,7 +40,9 @@ pub view Planner() at "/" in Frame {
       <section class="board lawn" aria-label="The garden">
         <header><h2>"The garden"</h2><small>"Solved exactly from your sketch"</small></header>
         <Garden solved={workbench.solved} on.choose={workbench.choose(value)}/>
-        <Ruling solved={workbench.solved}/>
+        <Ruling solved={workbench.solved}>
+          <button class="small" on.click={redraw()}><Icon name={icons.pencil}/>"Redraw"</button>
+        </Ruling>
       </section>
     </div>
     <Areas solved={workbench.solved}/>

@@ -6,7 +6,8 @@
 .approved { --ink: var(--green-ink) }
 .ruling p, .objections { margin: 0; padding: 0; list-style: none }
 .objections li { display: inline-block; margin: 0 0.4em 0 0 }
-.note { color: var(--muted-foreground) }
+.slid { display: flex; flex-wrap: wrap; align-items: center; gap: 0.15rem 0.5rem }
+.note { flex: 1 1 8rem; color: var(--muted-foreground) }
 .ruling > div { flex: 1 1 9rem }
 
 .areas { display: flex; flex-wrap: wrap; align-items: baseline; justify-content: center; gap: 0.6rem 0.5rem }

@@ -8,7 +8,8 @@ import ../rules/verdict { Outcome, judge }
 import ../shelf
 import ./sizes { Unbroken }
 
-pub view Ruling(solved: Survey) {
+// The children go beside the note that fences have slid, while there is one.
+pub view Ruling(solved: Survey, children: view()) {
   live verdict = judge(solved.squares)
   live approved = Perfect.of(solved)
   live outcome = @verdict.outcome
@@ -29,7 +30,10 @@ pub view Ruling(solved: Survey) {
         <p>"The album has these squares already, fitted together another way."</p>
       }
       if minutes.inside_out_note(solved) is some(note) {
-        <small class="note">{note}</small>
+        <div class="slid">
+          <small class="note">{note}</small>
+          children()
+        </div>
       }
     </div>
     if @approved is some(garden) {

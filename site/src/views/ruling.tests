@@ -1,20 +1,13 @@
 import json
-import test_tabs { BrowserTab, css, open_blank_tab, open_tab }
+import test_tabs { BrowserTab, css, open_tab }
 import ../rules/album { Album, Classic }
 import ../rules/plan_code
 import ../rules/samples { nine_squares, turned, two_ways }
-import ../steps { first_cure, first_cure_notice, garden_size, stamp }
+import ../steps { first_cure, first_cure_notice, garden_size, open_sketch, stamp }
 
 with test_tabs
 
 const another_way = "The album has these squares already, fitted together another way."
-
-fn open_sketch(code: Str) -> BrowserTab {
-  tab = open_blank_tab()
-  tab.store(:local, "plan", `"` + code + `"`)
-  tab.visit("/")
-  tab
-}
 
 fn says_another_way(tab: BrowserTab) -> Bool { tab.has_text(css(".ruling"), another_way) }
 

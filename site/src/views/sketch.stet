@@ -5,6 +5,8 @@ import ../rules/plan { Owner, Plan, Plot }
 import ../rules/survey { Survey }
 import ../rules/verdict { judge }
 
+pub const sketch_id = "sketch"
+
 // The `named` gardeners are those whom a commission's wish is about.
 pub view Sketch(
   solved: Survey,
@@ -18,7 +20,7 @@ pub view Sketch(
   live verdict = judge(solved.squares)
 
   <div class="paper">
-    <div class="sketch" tabindex="-1" style.--columns={@plan.columns} style.--rows={@plan.rows}>
+    <div id={sketch_id} class="sketch" tabindex="-1" style.--columns={@plan.columns} style.--rows={@plan.rows}>
       for i, plot in @plan.plots {
         <RoughPlot
           plan={@plan}
