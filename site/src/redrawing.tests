@@ -3,7 +3,8 @@ import test_tabs { BoundingBox, BrowserTab, css, open_tab, wait }
 import ./rules/gardeners
 import ./rules/layout { Box }
 import ./rules/plan { Owner }
-import ./steps { bed, choose, flip, garden_size, open_sketch, sides, stamp }
+import ./rules/samples { approved }
+import ./steps { album_count, bed, choose, flip, garden_size, open_sketch, sides, stamp }
 
 with test_tabs
 
@@ -147,6 +148,28 @@ test "the chosen plot stays chosen, and the focus moves to the sketch" {
   expect tab.is_focused(css(".sketch"))
   tab.press("tab")
   expect tab.is_focused(css(".rough:first-child"))
+}
+
+test "redrawing a garden that the album has changes nothing there, nor its puzzle's address" {
+  tab = open_with_dev_slid()
+  saved = tab.stored(:local, "album")
+  tab.click("Album")
+  link = tab.attribute("Scramble 65 × 47", "href")
+  for step in ["Garden", "Redraw"] { tab.click(step) }
+  expect album_count(tab) == "1" and tab.stored(:local, "album") == saved
+  expect tab.texts(css(".ruling p")) == ["All 10 plots are square, and no two are alike."]
+  tab.click("Album")
+  expect link is not none and tab.attribute("Scramble 65 × 47", "href") == link
+}
+
+test "a plan that was saved with its fences slid stays as it was saved" {
+  code = approved(u16(each(0, 1))).code()
+  tab = open_sketch(code)
+  for step in ["Start afresh", "Undo", "Redraw"] { tab.click(step) }
+  expect tab.count(css(".ruling p")) == 1 and album_count(tab) == "1"
+  size = garden_size(tab)
+  tab.click("Album")
+  expect tab.attribute("Scramble {size}", "href") == "/pack/{code}"
 }
 
 test "on a phone nothing scrolls sideways, and the new sketch comes into sight" {
