@@ -2,6 +2,7 @@
   --rule: light-dark(#dbe6ee, #33383a);
   --pencil: light-dark(#4a5160, #c3c7cf);
   --move: 0.3s ease;
+  --post: min(16px, var(--board-height) / 23);
 
   flex: none;
   height: var(--board-height);
@@ -16,10 +17,9 @@
 
 .rough {
   position: absolute;
-  display: flex;
-  flex-direction: column;
-  align-items: center;
-  justify-content: center;
+  display: grid;
+  place-content: center;
+  place-items: baseline center;
   container-type: size;
   gap: 0;
   min-height: 0;
@@ -33,8 +33,23 @@
   transition: left var(--move), top var(--move), width var(--move), height var(--move);
 }
 
-.rough span { font: italic min(1.1rem, 150cqw / var(--letters), 48cqh) / 1.1 var(--font-heading) }
-.rough b { font-size: min(0.95rem, 140cqw / var(--letters), 38cqh); font-weight: 600 }
+/* --clear is the size at which a label fits between the posts on either side, with a little to
+   spare for a gold one. It has a floor, to be readable in a crowded sketch. No name is much wider
+   than four letters. */
+.rough > * { --clear: max(0.6rem, (100cqw - var(--post) * 1.2) / (var(--ems) + var(--badge-ems, 0))) }
+.rough span { --ems: calc(min(var(--letters), 4) * 0.6); font: italic min(1.1rem, 150cqw / var(--letters), 48cqh, var(--clear)) / 1.1 var(--font-heading) }
+.rough b { --ems: calc(var(--digits) * 0.6); font-size: min(0.95rem, 140cqw / var(--digits), 38cqh, var(--clear)); font-weight: 600 }
+
+/* A long plot can have posts above and below its label too. If it's low, the label takes one line. */
+@container (height < 3.75rem) and (aspect-ratio > 5 / 4) {
+  .rough.long > * {
+    --ems: calc((var(--letters) + var(--digits)) * 0.6);
+
+    grid-row: 1;
+    margin-inline: 0.12em;
+    font-size: min(0.95rem, 95cqw / var(--ems), 60cqh, var(--clear), max(0.6rem, (100cqh - var(--post)) / 1.25));
+  }
+}
 
 .rough[aria-pressed="true"] {
   background-color: color-mix(in srgb, var(--crop) 55%, transparent);
@@ -47,7 +62,7 @@
 }
 
 .rough.named { isolation: isolate }
-.rough.named span { padding-inline: 0.15em; border-radius: 0.3em; background: var(--named); color: var(--paper) }
+.rough.named span { --badge-ems: 0.3; padding-inline: 0.15em; border-radius: 0.3em; background: var(--named); color: var(--paper) }
 .rough.named::after { content: ""; position: absolute; inset: clamp(1px, 4cqmin, 5px); z-index: -1; border: clamp(2px, 4cqmin, 3px) solid var(--named); border-radius: 6px }
 
 /* The button is larger than the post that's drawn in it, to be easy to hit. In a crowded sketch
@@ -72,7 +87,7 @@
 
 .post::before {
   content: "";
-  width: min(16px, var(--size) * 0.65);
+  width: min(var(--post), var(--size) * 0.65);
   aspect-ratio: 1;
   border: 2.5px solid var(--pencil);
   border-radius: 50%;

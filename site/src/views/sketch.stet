@@ -20,7 +20,13 @@ pub view Sketch(
   live verdict = judge(solved.squares)
 
   <div class="paper">
-    <div id={sketch_id} class="sketch" tabindex="-1" style.--columns={@plan.columns} style.--rows={@plan.rows}>
+    <div
+      id={sketch_id}
+      class="sketch"
+      tabindex="-1"
+      style.--columns={@plan.columns}
+      style.--rows={@plan.rows}
+    >
       for i, plot in @plan.plots {
         <RoughPlot
           plan={@plan}
@@ -52,16 +58,19 @@ view RoughPlot(plan: Plan, plot: Plot, side: Int, ...button) {
 
   <button
     class="plain rough"
+    class.long={plot.right - plot.left > 1}
     aria-label="{gardeners.name(plot.owner)}’s plot, with sides of {number}"
     style.left="{across(plan, plot.left)}%"
     style.top="{down(plan, plot.top)}%"
     style.width="{across(plan, plot.right - plot.left)}%"
     style.height="{down(plan, plot.bottom - plot.top)}%"
     style.--crop={gardeners.crop(plot.owner).color}
+    style.--letters={name.size}
+    style.--digits={number.size}
     ...
   >
-    <span style.--letters={name.size}>{name}</span>
-    <b style.--letters={number.size}>{number}</b>
+    <span>{name}</span>
+    <b>{number}</b>
   </button>
 }
 

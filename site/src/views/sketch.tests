@@ -1,4 +1,4 @@
-import test_tabs { BrowserTab, css, open_tab }
+import test_tabs { BoundingBox, BrowserTab, css, open_tab, wait }
 import ../steps { first_cure, garden_size, sides, stamp }
 
 with test_tabs
@@ -73,4 +73,45 @@ test "plots and posts are drawn where the plan has them" {
   expect fences_round(tab, "Femi’s plot, with sides of 13") == [1.0, 2.0, 3.0, 3.0]
   expect fences_round(tab, "Edith’s plot, with sides of 15") == [5.0, 1.0, 6.0, 4.0]
   expect fences_round(tab, first_cure) == [6.0, 4.0, 6.0, 4.0]
+}
+
+// The post that's drawn is a circle in the middle of its button.
+fn covers(post: BoundingBox, diameter: F64, label: BoundingBox) -> Bool {
+  (x, y) = (post.x + post.width / 2.0, post.y + post.height / 2.0)
+  across = x - x.clamp(label.x, label.x + label.width)
+  down = y - y.clamp(label.y, label.y + label.height)
+  across.hypot(down) < diameter / 2.0
+}
+
+test "no post covers a name or a side in the opening sketch, or in any commission's start" {
+  set_time_limit(120s)
+  number = each(0..=12)
+  tab = open_tab(if number == 0 { "/" } else { "/commissions/{number}" })
+  tab.set_reduced_motion(true)
+
+  // The gold post is larger than the rest.
+  tab.click("Hint")
+  wait(1s)
+  labels = css(".rough > *")
+  var covered = List<(Int, Text)>()
+  for width in [320, 360, 390, 600, 760, 1280] {
+    tab.resize(width, 800)
+    (posts, texts) = (tab.bounding_boxes(css(".post")), tab.texts(labels))
+    expect texts.size == posts.size + 2
+
+    // This is --post in sketch.css.
+    widest_post = min(16.0, tab.bounding_box(css(".paper")).height / 23.0)
+    gold = tab.bounding_box(css(".advised"))
+    for i, label in tab.bounding_boxes(labels) {
+      if posts.any(post => covers(post, widest_post, label))
+          or covers(gold, widest_post * 1.35, label) {
+        covered.push((width, texts[i]))
+      }
+
+      // It mustn't keep clear by being too small to read.
+      expect label.height >= 10.0
+    }
+  }
+
+  expect covered == []
 }
