@@ -62,3 +62,51 @@ now.
 - The sketch's keys aren't heard while the focus is in the header, as after a click on the shed.
 - While a piece is aimed with the arrow keys, Enter places it, even if the focus has moved to
   another of the puzzle's buttons.
+
+## 2027-01-09: an independent review, after Redraw
+
+**What I tried.** I read the spec, the ticket, the code and the claims, and then played the released
+page in Chromium.
+
+- Redraw on 508 plans of 9 to 26 plots, 246 of them with vanished plots. The sides matched a
+  separate solver that works in fractions, no square moved, and the note always went. The new sketch
+  had the garden's neighbors, but for the corners below.
+- Two tabs that won at once, reloads, garbled links and saves, dragging, the largest garden's
+  puzzle, and double clicks on Redraw, Remove and Next commission lost nothing.
+- Some 7,000 random clicks on all the screens, with up to 26 plots, caused no error or long pause.
+- The browser's Back button kept the album, the medals, a puzzle and an attempt with its help up to
+  date. It didn't do so for the sketch.
+
+### Bugs, worst first
+
+1. **Back shows an old sketch, and the next flip saves it over the newer one.** Open the garden in a
+   new browser. In the same tab, go by the address bar to a puzzle's link, such as
+   `/pack/A0022B2043C4081D4173E7184F0216G1223H1336I3355J5374K5465L6486M3566`. Click **Garden**, and
+   press **Split down** eight times, which makes 509 × 334. Press the browser's Back twice. It
+   should show 509 × 334, since a tab has one sketch of its own, and a reload at this point does
+   show it. It showed the opening 101 × 94, with nothing to undo. Now flip left of Ada and Hugo,
+   Undo, and press Forward twice. That shows 509 × 334 again, which should outlast a reload. A
+   reload gave 101 × 94, and the 18 plots were gone for good, with no warning.
+
+### For the owner to decide
+
+I tried each of these. README.md names all but the second.
+
+- **Should a half-done puzzle be found again after Redraw?** Flip right of Edith and Jun, and then
+  below Greta and Dev. Press **Scramble it** and place four pieces. Go to the garden, press Redraw,
+  and press **Scramble it** again. It's the same 65 × 47, but empty, and so is the album's
+  **Scramble**. The four pieces are kept at the first puzzle's address, but after a reload no button
+  leads there.
+- **Should "Put it back" say when it can't?** Have 65 × 32 in the album, and the same squares
+  another way in the sketch. Remove the album's, make an edit in the sketch and undo it, and press
+  **Put it back** while it's still offered. The notice goes and says nothing, but the removed
+  arrangement isn't back, since the sketch's has taken its place.
+- **Should a commission have Redraw?** The ticket asks for it wherever the note shows. In
+  Commission 1, flip above Ada and Bram. The note shows, with a reason in place of the button. So
+  the sketch stays misleading there.
+- **Should the page say when Redraw can't match the garden?** Redraw the saved sketch
+  `A3364B5063C4053D3143E2234F0224G1132H0112I0041`. Greta and Femi then share a fence in the sketch,
+  but only a corner in the garden. The ticket says "exactly", and nothing on the page explains it.
+- **Should a crowded sketch be readable on a phone?** At 390 × 800, after Redraw in the ticket's
+  26-plot case, the smallest side is written 4 pixels high, and posts touch a few others. Every post
+  can still be pressed.
