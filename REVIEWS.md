@@ -110,3 +110,54 @@ I tried each of these. README.md names all but the second.
 - **Should a crowded sketch be readable on a phone?** At 390 × 800, after Redraw in the ticket's
   26-plot case, the smallest side is written 4 pixels high, and posts touch a few others. Every post
   can still be pressed.
+
+## 2027-01-09: a second review, of touch, settings and the page's advice
+
+**What I tried.** I read the code, and then played the released page in Chromium where the last
+review hadn't. I didn't try its bug again, and no code has changed since.
+
+- Four puzzles of 10 to 26 pieces, each by clicks, drags, taps and a dragging finger. All were
+  packed, but for one tap that went astray, as below. Two fingers at once, and Back, Enter or a
+  right click during a drag, did no harm.
+- On a phone, a tap hit the right post or plot everywhere in six sketches of 10 to 26 plots.
+- All twelve commissions by their hints. Each was met in par, and a separate solver that works in
+  fractions agreed that the garden met the wish.
+- Thirty of the sketch's hints each led to a new garden in the flips that it promised. A hint for
+  26 strips took under 3 seconds, and an album of 500 large gardens opened in 2.
+- Restarting the browser, jumping through its history between two puzzles or two commissions, and
+  putting back seven removed gardens lost nothing. With storage blocked, the page plays on and says
+  that it can't save. Odd addresses, Caps Lock and dark mode were fine.
+
+### Bugs, worst first
+
+I found no lost work, wrong side, wrong verdict or error. This one is small.
+
+1. **Flipping a corner doesn't always free a hemmed-in plot.** In the opening sketch, choose Femi
+   and press **Remove**. The page says "Femi's plot is hemmed in. Flip one of its corners first."
+   Flip right of Femi and Ines, which is one of those corners, and press **Remove** again. The plot
+   should go, or else the advice should have said what would free it. It stayed, with the same
+   words. Femi's other three corners do work, but none of the four frees Bram in the saved sketch
+   `A0435B2233C2041D4061E1023F0334G2162H3255I5265J0013`.
+
+### For the owner to decide
+
+I tried each of these. README.md names only the second.
+
+- **Should Redraw be offered whenever the sketch has other neighbors than the garden?** Flip left
+  of Ines and Jun, which makes 99 × 76. The sketch has Greta by Ines and Femi by Hugo. The garden
+  has neither, but has Ada by Ines and Femi by Jun. There's no note and no Redraw. The same goes for
+  8 of the 18 first flips, and for the opening sketch, where the ticket asks for no note.
+- **Should Place one say when it gives up on a right answer?** Open
+  `/pack/A1044B40a2Ca0d1Da1c2Ec1d3F4274G7295H92c3I93b5Jb3d7K1429L2458M5466N6475O6586P85b7Q5688R87daS2839T388aU193aV001a`,
+  and place 112 (0, 0), 50 (174, 0), 42 (112, 70) and 37 (154, 75). **Place one** moves the 50 to
+  (112, 0) without a word, as if it had been wrong. After Undo, I finished the puzzle round those four.
+- **Should small pieces be easier to tap into place?** At 390 × 800 by touch, open
+  `/pack/A0419B0154C0081D5267E7389F2546G4557H1638I3647J3778K6283L1426M1879N2455O5182P6377`, press
+  **Place one** 13 times and pick up the 20. Its five gold dots are at most 7 pixels apart, and a
+  tap on any of them puts it in the same wrong corner. A mouse reaches all five. In a 26-piece
+  puzzle, a tap on one dot went to another that was 17 pixels away.
+- **Should a rosette stay won?** Remove the album's only garden, and "Peace at last" goes too. A
+  commission's medal stays.
+- **Should the gold post be marked by more than gold?** With forced colors, as in Windows' high
+  contrast, it's white like the others and only a little larger. In a commission, that hint has
+  still cost the gold medal.
