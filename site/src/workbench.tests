@@ -51,3 +51,56 @@ test "Back and Forward show the tab's latest sketch, and a flip goes on from tha
   newer.reload()
   expect garden_size(newer) == "381 × 152"
 }
+
+// Every kind of step that changes the sketch. It does nothing where the page doesn't offer it.
+fn edit_sketch(tab: BrowserTab, kind: Int) {
+  // A reload forgets which plot was chosen.
+  tab.click(css(".rough:first-child"))
+  match kind {
+    0 => if tab.count(css(".post")) > 0 { tab.click(css(".sketch > :has(+ .swing:last-child)")) }
+    1 => if tab.is_visible("Redraw") { tab.click("Redraw") }
+    2 => tab.click("Start afresh")
+    3 => for step in ["Album", "Sketch from 112 × 75"] { tab.click(step) }
+    else => tab.press(["d", "a", "r", "ctrl+z", "ctrl+shift+z"][kind - 4])
+  }
+}
+
+const edit_kinds = 9
+
+fn own_sketch(tab: BrowserTab) -> (Text, Text?) { (sides(tab), tab.stored(:session, "own plan")) }
+
+test "whatever is done after Back or Forward comes to the same as after a reload" {
+  set_time_limit(120s)
+  (older, newer) = (open_tab("/"), open_tab("/"))
+
+  // The older copy has a Redraw on offer, and steps of its own to undo and redo.
+  steps.flip(older, ["left of Ada and Hugo"])
+  for step in ["Split down", "Undo"] { older.click(step) }
+  wake(newer, older)
+  newer.reload()
+  for _ in 0..2 { newer.click("Split across") }
+
+  is_heard = each(true, false)
+  wake(older, newer, is_heard)
+  newer.reload()
+  if is_heard { expect own_sketch(older) == own_sketch(newer) }
+
+  // A copy that hasn't heard still shows its old posts, so it isn't asked to flip one.
+  kind = each(0..edit_kinds)
+  if kind == 0 and not is_heard { return }
+  for tab in [older, newer] { edit_sketch(tab, kind) }
+  expect own_sketch(older) == own_sketch(newer)
+  for key in ["ctrl+z", "ctrl+z", "ctrl+shift+z"] {
+    for tab in [older, newer] { tab.press(key) }
+    expect own_sketch(older) == own_sketch(newer)
+  }
+}
+
+test "waking a copy changes neither the album nor the sketch that a new tab starts from" {
+  (older, newer, other) = (open_tab("/"), open_tab("/"), open_tab("/"))
+  for step in [steps.first_cure, "Album", "Remove 65 × 47"] { newer.click(step) }
+  other.click("Start afresh")
+  wake(older, newer)
+  expect (garden_size(older), steps.album_count(older)) == ("65 × 47", "0")
+  expect (garden_size(other), garden_size(open_tab("/"))) == ("1 × 1", "1 × 1")
+}
