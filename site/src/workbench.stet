@@ -16,11 +16,16 @@ const opening_code = "A0013B1042C4061D4154E5164F1233G3244H0325I2334J2465"
 
 // Each tab has a plan of its own, and a new tab starts from the one that was changed last.
 live latest_code = storage.slot<Text>("plan", opening_code)
-live own_code = storage.slot<Text>("own plan", "", area: :session, shows_notice: false)
 
-pub var plan =
-  plan_code.read(@own_code.value) else plan_code.read(@latest_code.value) else opening_plan()
+live own_code = storage.slot<Text>(
+  "own plan",
+  "",
+  area: :session,
+  shows_notice: false,
+  on.outside_change: catch_up(),
+)
 
+pub var plan = saved_plan()
 pub var history = undo.History<Plan>.new()
 var last_chosen: Owner = 0
 
@@ -38,6 +43,8 @@ task keep_own_plan {
 }
 
 pub fn flip(junction: Junction) {
+  @own_code.read_again()
+
   // A second click can arrive before the first one has been drawn.
   if @junctions.has(junction) { change_to(edits.flip(@plan, junction)) }
 }
@@ -45,6 +52,8 @@ pub fn flip(junction: Junction) {
 pub fn choose(owner: Owner) { @last_chosen = owner }
 
 pub fn split(run: Run) {
+  @own_code.read_again()
+
   // The newcomer may be a gardener who was chosen and removed, and mustn't take the choice back.
   @last_chosen = @chosen
   match edits.split(@plan, @chosen, run) {
@@ -54,6 +63,7 @@ pub fn split(run: Run) {
 }
 
 pub fn remove() {
+  @own_code.read_again()
   match edits.remove(@plan, @chosen) {
     some(next) => change_to(next)
     none if @plan.plots.size == 1 => toasts.show("The last plot has to stay.")
@@ -63,20 +73,35 @@ pub fn remove() {
 }
 
 pub fn match_garden() {
+  @own_code.read_again()
   if redraw(@solved) is some(next) { change_to(next) }
 }
 
 pub fn go_back() {
+  @own_code.read_again()
   if @history.undo(edit @plan) { save() }
 }
 
 pub fn go_forward() {
+  @own_code.read_again()
   if @history.redo(edit @plan) { save() }
 }
 
 pub fn change_to(next: Plan) {
+  @own_code.read_again()
   @history.change(edit @plan, (edit current) => current = next)
   save()
+}
+
+// Back and Forward can wake a copy of the page whose tab has since sketched on in another. It may
+// not have been told, so each step begins by looking.
+fn catch_up() {
+  @history.clear()
+  @plan = saved_plan()
+}
+
+fn saved_plan() -> Plan {
+  plan_code.read(@own_code.value) else plan_code.read(@latest_code.value) else opening_plan()
 }
 
 fn save() {

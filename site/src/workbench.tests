@@ -34,7 +34,13 @@ test "only a tab's own edits change its sketch, and a new tab has the last one t
 // session.
 fn wake(sleeper: BrowserTab, left: BrowserTab, is_heard: Bool = true) {
   for key in left.stored_keys(:session) {
-    sleeper.store(:session, key, left.stored(:session, key), is_heard)
+    sleeper.store(:session, key, left.stored(:session, key))
+
+    // A slot looks again when its page wakes, which no test can cause. It also does so when it
+    // hears that its key has changed in local storage.
+    if is_heard {
+      for value in [some(""), none] { sleeper.store(:local, key, value) }
+    }
   }
 }
 
@@ -103,4 +109,11 @@ test "waking a copy changes neither the album nor the sketch that a new tab star
   wake(older, newer)
   expect (garden_size(older), steps.album_count(older)) == ("65 × 47", "0")
   expect (garden_size(other), garden_size(open_tab("/"))) == ("1 × 1", "1 × 1")
+}
+
+test "a sketch can be edited and undone while nothing can be saved" {
+  tab = open_tab("/")
+  tab.set_storage_full(true)
+  for step in ["Split down", "Split down", "Split down", "Undo"] { tab.click(step) }
+  expect tab.count(css(".rough")) == 12
 }
