@@ -1,6 +1,12 @@
 // Gardens with the same walls and squares share one half-done puzzle.
+import random
 import test_tabs { BrowserTab, css, open_tab }
 import ./puzzle { bare_ground, open_puzzle, place_by_keys }
+import ./rules/album { Classic }
+import ./rules/plan { Plan }
+import ./rules/plan_code
+import ./rules/samples { nine_squares, turned, two_ways }
+import ./rules/survey { survey }
 import ./steps { first_cure, second_cure }
 
 with test_tabs
@@ -51,4 +57,46 @@ test "a garden's mirror has the same puzzle, and the garden on its side has anot
   expect tab.attribute(css(".placed"), "transform") == "translate(0.00 0.00)"
   tab.visit(on_its_side)
   expect bare_ground(tab) == "1,056" and drawn_pieces(tab).is_empty()
+}
+
+fn address_of(plan: Plan) -> Text { "/pack/{plan_code.write(plan)}" }
+
+fn walls_of(plan: Plan) -> (Int, Int) { (survey(plan).width, survey(plan).height) }
+
+// Puts a piece down or takes it back, asks for help, or now and then scrambles.
+fn make_a_move(tab: BrowserTab, plan: Plan, edit rng: random.Rng) {
+  side = survey(plan).squares[rng.below(plan.plots.size)].side
+  match rng.below(8) {
+    0 => tab.click("Scramble")
+    1..=3 => help(tab, 1)
+    _ if tab.is_visible("Take back the {side}") => tab.press_in("Take back the {side}", "enter")
+    else => place_by_keys(tab, side)
+  }
+}
+
+test "a puzzle opens as it was left, in any arrangement with the same walls and any gardeners" {
+  set_time_limit(120s)
+
+  // The second garden is square, so it has the same walls on its side.
+  plans = [two_ways(nine_squares()), [Classic.duijvestijn.garden().solved.plan]][each(0, 1)]
+  ways = plans.flat_map(plan => [plan] + List.filled_by(8, way => turned(plan, way)))
+  tab = open_tab("/")
+  var rng = random.new(each(0, 1)), left = Map<(Int, Int), List<(Text, Text)>>()
+  for _ in 0..12 {
+    plan = ways[rng.below(ways.size)]
+    tab.visit(address_of(plan))
+    expect drawn_pieces(tab) == (left.get(walls_of(plan)) else [])
+    make_a_move(tab, plan, edit rng)
+    left[walls_of(plan)] = drawn_pieces(tab)
+  }
+}
+
+test "tabs at two of its addresses see each other's moves, and can't undo them" {
+  (tab, other) = (open_puzzle(), open_tab(mirror))
+  help(tab, 2)
+  help(other, 1)
+  expect bare_ground(tab) == "311" and drawn_pieces(tab) == drawn_pieces(other)
+  expect tab.is_disabled("Undo")
+  help(other, 6)
+  expect other.is_visible("Packed") and bare_ground(tab) == "1,056"
 }
