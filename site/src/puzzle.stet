@@ -3,9 +3,11 @@ import random
 import storage
 import extra/undo
 import widgets/toasts
+import ./old_puzzles
 import ./rules/nooks
 import ./rules/packing { Packing }
 import ./rules/perfect { Perfect }
+import ./rules/resuming { puzzle_name, resumed }
 import ./rules/square { Square }
 import ./shelf
 
@@ -13,17 +15,18 @@ import ./shelf
 pub data Position { packing: Packing, tray_order: List<Int> }
 
 pub helper puzzle(garden: Perfect) {
-  live saved = storage.slot("puzzle {garden.code()}", List<Square>(), on.outside_change: catch_up())
+  live saved =
+    storage.slot("pieces {puzzle_name(garden)}", List<Square>(), on.outside_change: catch_up())
 
   // Every tab's moves are counted, since those that a tab sleeps through may leave the same pieces.
   live moves = storage.slot(
-    "moves {garden.code()}",
+    "moves {puzzle_name(garden)}",
     u32(0),
     shows_notice: false,
     on.outside_change: @history.clear(),
   )
 
-  pub var packing = resumed(garden, @saved.value)
+  pub var packing = saved_packing()
   pub var tray_order = scrambled(garden.plots())
   pub var history = undo.History<Position>.new(max_steps: Size.max_items())
 
@@ -112,7 +115,11 @@ pub helper puzzle(garden: Perfect) {
   fn catch_up() {
     let_go()
     @history.clear()
-    @packing = resumed(garden, @saved.value)
+    @packing = saved_packing()
+  }
+
+  fn saved_packing() -> Packing {
+    resumed(garden, @saved.found else old_puzzles.pieces(garden))
   }
 
   // Whatever leaves the garden as it was is no step.
@@ -141,13 +148,6 @@ pub helper puzzle(garden: Perfect) {
       @saved.set(@packing.placed())
     }
   }
-}
-
-// Saved pieces are put down by the usual rules, so any that don't fit are left in the tray.
-fn resumed(garden: Perfect, placed: [Square]) -> Packing {
-  var packing = Packing(garden)
-  for square in placed { _ = nooks.put_down(edit packing, square) }
-  packing
 }
 
 fn scrambled(count: Int) -> List<Int> {

@@ -15,6 +15,8 @@ pub const nine_sides = [18, 15, 14, 10, 9, 8, 7, 4, 1]
 // Its pieces have those sides, in a garden of 33 by 32.
 pub fn puzzle_address() -> Text { "/pack/{plan_code.write(nine_squares())}" }
 
+const saved_key = "pieces 33x32 1,4,7,8,9,10,14,15,18"
+
 pub fn open_puzzle() -> BrowserTab { open_tab(puzzle_address()) }
 
 pub fn progress(tab: BrowserTab) -> Text { tab.texts(css(".progress")).join("") }
@@ -226,7 +228,7 @@ test "a copied link opens the same puzzle, unsolved, in a friend's browser" {
 test "saved pieces that break the rules go back to the tray, and none changes its size" {
   tab = open_puzzle()
   saved: List<Square> = [
-    Square { owner: 0, x: 0, y: 0, side: 1 },
+    Square { owner: 7, x: 0, y: 0, side: 18 },
     Square { owner: 1, x: 5, y: 5, side: 15 },
     Square { owner: 2, x: 30, y: 0, side: 7 },
     Square { owner: 3, x: Int.max_value(), y: Int.min_value(), side: 8 },
@@ -234,7 +236,7 @@ test "saved pieces that break the rules go back to the tray, and none changes it
     Square { owner: 5, x: 29, y: 28, side: 4 },
   ]
 
-  tab.store(:local, "puzzle {plan_code.write(nine_squares())}", json.encode(saved))
+  tab.store(:local, each(saved_key, "puzzle {plan_code.write(nine_squares())}"), json.encode(saved))
   tab.reload()
   expect bare_ground(tab) == "{1056 - 18 * 18 - 4 * 4}" and tab.count(css(".placed")) == 2
 }
@@ -342,8 +344,7 @@ fn sleeping_tab() -> BrowserTab {
   other = open_tab(tab.address(), browser: "other")
   place_by_keys(tab, 18)
   for side in [18, 15] { place_by_keys(other, side) }
-  key = "puzzle {plan_code.write(nine_squares())}"
-  tab.store(:local, key, other.stored(:local, key), is_heard: false)
+  tab.store(:local, saved_key, other.stored(:local, saved_key), is_heard: false)
   tab
 }
 

@@ -1,7 +1,7 @@
 // Gardens with the same walls and squares share one half-done puzzle.
 import random
-import test_tabs { BrowserTab, css, open_tab }
-import ./puzzle { bare_ground, open_puzzle, place_by_keys }
+import test_tabs { BrowserTab, css, open_blank_tab, open_tab }
+import ./puzzle { bare_ground, open_puzzle, place_by_keys, puzzle_address }
 import ./rules/album { Classic }
 import ./rules/plan { Plan }
 import ./rules/plan_code
@@ -99,4 +99,43 @@ test "tabs at two of its addresses see each other's moves, and can't undo them" 
   expect tab.is_disabled("Undo")
   help(other, 6)
   expect other.is_visible("Packed") and bare_ground(tab) == "1,056"
+}
+
+// These are as the page used to save them, under a plan's code.
+const old_two = `[{"owner":0,"x":0,"y":0,"side":18},{"owner":1,"x":18,"y":0,"side":15}]`
+const old_one = `[{"owner":5,"x":29,"y":28,"side":4}]`
+
+fn open_with_old_saves(saves: [(Text, Text)]) -> BrowserTab {
+  tab = open_blank_tab()
+  for (address, pieces) in saves {
+    tab.store(:local, address.replace("/pack/", "puzzle "), pieces)
+  }
+
+  tab
+}
+
+fn bare_ground_at(tab: BrowserTab, address: Str) -> Text {
+  tab.visit(address)
+  bare_ground(tab)
+}
+
+test "a puzzle that was saved under its address opens by every way into it" {
+  tab = open_with_old_saves([(puzzle_address(), old_two), (mirror, each("[]", "weeds"))])
+  addresses = [mirror, puzzle_address(), address_of(turned(nine_squares(), 2)), on_its_side]
+  expect addresses.map(address => bare_ground_at(tab, address)) == ["507", "507", "507", "1,056"]
+}
+
+test "two that were saved so each open at their own address, until either is played" {
+  tab = open_with_old_saves([(puzzle_address(), old_two), (mirror, old_one)])
+  for _ in 0..2 {
+    expect (bare_ground_at(tab, puzzle_address()), bare_ground_at(tab, mirror)) == ("507", "1,040")
+  }
+
+  // An empty puzzle, or a finished one, mustn't bring an old save back.
+  other = open_tab(puzzle_address())
+  (step, times, bare) =
+    each(("Place one", 1, "311"), ("Scramble", 1, "1,056"), ("Place one", 7, "1,056"))
+  for _ in 0..times { other.click(step) }
+  expect bare_ground(tab) == bare
+  expect (bare_ground_at(tab, puzzle_address()), bare_ground_at(tab, mirror)) == (bare, bare)
 }
