@@ -1,0 +1,96 @@
+// Puts pieces down where their gold dots are too close together to point at.
+import json
+import test_tabs { BrowserTab, css, open_blank_tab, role }
+import ./puzzle { bare_ground }
+import ./rules/perfect { Perfect }
+import ./rules/square { Square }
+
+with test_tabs
+
+const twelve_plots = "A1051B5073C1125D0015E6376F2152G3253H3344I2445J4365K0566L2234"
+const twenty_plots = "A1245B0021C2092D4374E5476F4458G66a7H5669I6789J7396K011bL4293M87aaN1122O398aP153bQ3548R3aabS3859T90a6"
+
+type Pointer = finger | mouse
+
+// Someone who has only a phone's touch screen, or only a mouse.
+data Player { tab: BrowserTab, pointer: Pointer, garden: Perfect }
+
+// Opens the puzzle, with that many pieces placed by Place one.
+fn start(code: Str, pointer: Pointer, placed: Int) -> Player {
+  tab = open_blank_tab()
+  if pointer == :finger {
+    tab.add_touch_screen()
+    tab.resize(390, 800)
+  } else {
+    tab.resize(1280, 900)
+  }
+
+  tab.set_frame_rate(4)
+  tab.visit("/pack/{code}")
+  player = Player { tab, pointer, garden: Perfect.read(code) else panic("it isn't a puzzle") }
+  for _ in 0..placed { player.press("Place one") }
+  player
+}
+
+fn Player.press(self, target: Str) {
+  if @pointer == :finger { @tab.tap(target) } else { @tab.click(target) }
+}
+
+// The picture's units to one of the garden's.
+fn Player.scale(self) -> F64 {
+  500.0 / F64(max(@garden.solved.width, @garden.solved.height))
+}
+
+// Presses the middle of a dot, given by where its piece would have its top left corner.
+fn Player.press_dot(self, side: Int, x: Int, y: Int) {
+  half = F64(side) / 2.0
+  (across, down) = ((F64(x) + half) * @scale(), (F64(y) + half) * @scale())
+  if @pointer == :finger {
+    @tab.finger_down(css("#ground"), across, down)
+    @tab.finger_up()
+  } else {
+    @tab.point_at(css("#ground"), across, down)
+    @tab.pointer_down()
+    @tab.pointer_up()
+  }
+}
+
+fn choice(x: Int, y: Int) -> Text { "Put it {x.with_commas()} across and {y.with_commas()} down" }
+
+// Presses the dot, and then names it if the page asks which was meant.
+fn Player.put(self, side: Int, x: Int, y: Int) {
+  @press("Pick up the {side.with_commas()}")
+  @press_dot(side, x, y)
+  if @tab.is_visible(role(:menu)) { @press(choice(x, y)) }
+}
+
+// The picture is too coarse to tell close places apart, so this reads what's saved.
+fn Player.place_of(self, side: Int) -> (Int, Int)? {
+  key = try @tab.stored_keys(:local).first_where(key => key.starts_with("pieces "))
+  saved = try json.try_decode<List<Square>>(try @tab.stored(:local, key))
+  saved.first_where(square => square.side == side).map(square => (square.x, square.y))
+}
+
+test "a finger can put the 8 at either of two close dots, and finish from the second" {
+  player = start(twelve_plots, :finger, 9)
+  player.put(8, 162, 115)
+  expect player.place_of(8) == (162, 115)
+  player.press("Undo")
+  player.put(8, 165, 115)
+  expect player.place_of(8) == (165, 115)
+  player.put(5, 160, 118)
+  player.put(3, 162, 115)
+  expect player.tab.is_visible("Packed")
+}
+
+test "a finger or a mouse can choose between dots a tenth of a pixel apart, in one step" {
+  set_time_limit(120s)
+  player = start(twenty_plots, each(Pointer.finger, Pointer.mouse), 9)
+  before = bare_ground(player.tab)
+  for x in [5_557, 5_558] {
+    player.put(810, x, 2_818)
+    expect player.place_of(810) == (x, 2_818)
+    player.press("Undo")
+    expect player.place_of(810) is none and bare_ground(player.tab) == before
+  }
+}
