@@ -2,7 +2,11 @@
 import json
 import test_tabs { BrowserTab, css, open_blank_tab, role }
 import ./puzzle { bare_ground }
+import ./rules/nooks
+import ./rules/packing { Packing }
 import ./rules/perfect { Perfect }
+import ./rules/plan_code
+import ./rules/samples { approved, largest }
 import ./rules/square { Square }
 
 with test_tabs
@@ -92,5 +96,32 @@ test "a finger or a mouse can choose between dots a tenth of a pixel apart, in o
     expect player.place_of(810) == (x, 2_818)
     player.press("Undo")
     expect player.place_of(810) is none and bare_ground(player.tab) == before
+  }
+}
+
+const crowded = "A0419B0154C0081D5267E7389F2546G4557H1638I3647J3778K6283L1426M1879N2455O5182P6377"
+
+test "every dot takes the piece that's meant for it, and one that's well apart in one press" {
+  set_time_limit(120s)
+  (code, placed) = each((crowded, 13), (plan_code.write(largest()), 21), (approved(3).code(), 8))
+  player = start(code, each(Pointer.finger, Pointer.mouse), placed)
+  var packing = Packing(player.garden)
+  for _ in 0..placed { nooks.place_one(edit packing, player.garden.solved) }
+
+  // The smallest piece is always loose, and has the most dots.
+  piece = packing.pieces.min_by(it => it.square.side) else panic("there are pieces")
+  dots = nooks.nooks(packing, packing.pieces.find(piece) else panic("it's one of them"))
+  pixels = player.tab.bounding_box(css("#ground")).width / F64(packing.width)
+  (side, before) = (piece.square.side, bare_ground(player.tab))
+  expect dots.size >= 4
+  for dot in dots {
+    player.press("Pick up the {side.with_commas()}")
+    player.press_dot(side, dot.x, dot.y)
+    is_apart =
+      dots.all(it => it == dot or F64(it.x - dot.x).hypot(F64(it.y - dot.y)) * pixels > 25.0)
+    if not is_apart and player.tab.is_visible(role(:menu)) { player.press(choice(dot.x, dot.y)) }
+    expect player.place_of(side) == (dot.x, dot.y)
+    player.press("Undo")
+    expect bare_ground(player.tab) == before
   }
 }
