@@ -1,7 +1,7 @@
 // Puts pieces down where their gold dots are too close together to point at.
 import json
-import test_tabs { BrowserTab, css, open_blank_tab, role }
-import ./puzzle { bare_ground }
+import test_tabs { BrowserTab, css, open_blank_tab, open_tab, role, wait }
+import ./puzzle { bare_ground, progress }
 import ./rules/nooks
 import ./rules/packing { Packing }
 import ./rules/perfect { Perfect }
@@ -124,4 +124,67 @@ test "every dot takes the piece that's meant for it, and one that's well apart i
     player.press("Undo")
     expect bare_ground(player.tab) == before
   }
+}
+
+fn asked_about_the_810() -> Player {
+  player = start(twenty_plots, :mouse, 9)
+  player.tab.reload()
+  player.press("Pick up the 810")
+  player.press_dot(810, 5_557, 2_818)
+  player
+}
+
+test "the menu lists the close dots, and shows the piece at the one that's pointed at" {
+  tab = asked_about_the_810().tab
+  expect tab.texts(role(:menuitem)) == [choice(5_557, 2_818), choice(5_558, 2_818)]
+  for x in [5_558, 5_557] {
+    tab.hover(choice(x, 2_818))
+    expect progress(tab) == "The 810 would go {x.with_commas()} across and 2,818 down."
+    expect tab.count(css(".aimed")) == 1
+  }
+}
+
+test "closing it is no step, and leaves the piece in the hand for the keys" {
+  player = asked_about_the_810()
+  player.tab.press("escape")
+  expect not player.tab.is_visible(role(:menu)) and player.tab.is_disabled("Undo")
+  for key in ["right", "right", "enter"] { player.tab.press(key) }
+  expect player.place_of(810) == (5_558, 2_818)
+}
+
+test "the keys choose in the menu too" {
+  player = asked_about_the_810()
+  for key in ["down", "down", "enter"] { player.tab.press(key) }
+  expect player.place_of(810) == (5_558, 2_818)
+}
+
+test "it closes when another tab makes a move" {
+  player = asked_about_the_810()
+  open_tab("/pack/{twenty_plots}").click("Place one")
+  expect not player.tab.is_visible(role(:menu))
+}
+
+test "a piece that's dragged to close dots goes down without a question" {
+  player = start(twelve_plots, :mouse, 9)
+  player.tab.point_at("Pick up the 8", 12.0, 12.0)
+  player.tab.pointer_down()
+  for x in [150.0, 170.0] {
+    player.tab.point_at(css("#ground"), x * player.scale(), 119.0 * player.scale())
+  }
+
+  player.tab.pointer_up()
+  expect player.place_of(8) == (165, 115) and not player.tab.is_visible(role(:menu))
+}
+
+test "a menu that's too long for a small window stays inside it, and can be scrolled" {
+  player = start(crowded, :finger, 13)
+  player.tab.resize(320, 300)
+  player.press("Pick up the 20")
+  player.press_dot(20, 892, 2_661)
+  wait(1s)
+  menu = player.tab.bounding_box(css(".floating-panel"))
+  expect menu.x >= 0.0 and menu.x + menu.width <= 320.0
+  expect menu.y >= 0.0 and menu.y + menu.height <= 300.0
+  player.press(choice(892, 2_661))
+  expect player.place_of(20) == (892, 2_661)
 }

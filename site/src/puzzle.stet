@@ -34,6 +34,9 @@ pub helper puzzle(garden: Perfect) {
   pub var held: Int? = none
   pub var aim: Square? = none
 
+  // The nooks that the player is being asked to choose from, if any.
+  pub var choices: List<Square> = []
+
   pub live open_nooks: List<Square> = if @held is some(index) {
     nooks.nooks(@packing, index)
   } else {
@@ -42,18 +45,23 @@ pub helper puzzle(garden: Perfect) {
 
   pub fn hold(index: Int) {
     @held = index
-    @aim = none
+    aim_away()
   }
 
   pub fn let_go() {
     @held = none
-    @aim = none
+    aim_away()
   }
 
   // The point is in the garden's own units.
   pub fn aim_at(x: F64, y: F64) { @aim = nooks.nook_near(@packing, @open_nooks, x, y) }
 
-  pub fn aim_away() { @aim = none }
+  pub fn aim_for(nook: Square) { @aim = nook }
+
+  pub fn aim_away() {
+    @aim = none
+    @choices = []
+  }
 
   // Moves the aim to the next nook if `step` is 1, or to the one before if it's -1.
   pub fn step_aim(step: Int) {
@@ -73,6 +81,12 @@ pub helper puzzle(garden: Perfect) {
         duration: 3s,
       )
     }
+  }
+
+  // A pointer can't tell apart nooks that are within `spread` of each other, so it's asked which.
+  pub fn put_down_or_ask(spread: F64) {
+    close = if @aim is some(nook) { nooks.close_to(@open_nooks, nook, spread) } else { [] }
+    if close.size > 1 { @choices = close } else { put_down() }
   }
 
   pub fn take_back(index: Int) {

@@ -24,6 +24,11 @@ pub fn nook_near(packing: Packing, nooks: [Square], x: F64, y: F64) -> Square? {
   near.min_by(nook => (distance(nook, x, y) * 100.0).to_int() else Int.max_value())
 }
 
+// The nooks that are no further than `spread` from this one, which is among them.
+pub fn close_to(nooks: [Square], nook: Square, spread: F64) -> List<Square> {
+  nooks.filter(other => F64(other.x - nook.x).hypot(F64(other.y - nook.y)) <= spread)
+}
+
 // Places a piece on the way to finishing, and takes back any that are in its way. It works toward
 // whichever reflection of the answer the player is nearest to, largest piece first, unless they've
 // begun another answer.

@@ -1,4 +1,6 @@
 // The walled garden that a puzzle's pieces go into.
+import widgets/floating { Placement }
+import widgets/menus
 import ../puzzle { puzzle }
 import ../rules/layout { Box }
 import ../rules/packing { Packing }
@@ -8,7 +10,17 @@ import ./hand { hand }
 // How many of the picture's units there are to one of the garden's.
 pub fn drawing_scale(packing: Packing) -> F64 { 500.0 / F64(max(packing.width, packing.height)) }
 
+// Dots that are within this many pixels of each other are too close to choose by pointing.
+const finger_spread = 24.0
+const mouse_spread = 12.0
+
 pub view Ground(game: puzzle, fingers: hand) {
+  // Where the pointer was last lifted. A tap's click won't do, since the browser moves that onto
+  // any piece that's nearby.
+  var release: PointerEvent? = none
+  var menu_at = (0.0, 0.0)
+
+  live is_pointing = not fingers.is_carrying and game.choices.is_empty()
   live scale = drawing_scale(game.packing)
   live frame = Box {
     x: 0.0,
@@ -24,18 +36,24 @@ pub view Ground(game: puzzle, fingers: hand) {
     )
   }
 
+  fn put_down(click: PointerEvent) {
+    press = @release.take() else click
+    if game.held is none { return }
+    aim(press)
+    @menu_at = (press.client_x, press.client_y)
+    spread = if press.touch or press.pen { finger_spread } else { mouse_spread }
+    game.put_down_or_ask(spread / press.width * F64(game.packing.width))
+  }
+
   <svg
     id="ground"
     class.finished={game.packing.is_finished()}
     viewBox="0 0 {@frame.width} {@frame.height}"
     role="presentation"
-    on.pointermove={if not fingers.is_carrying { aim(event) }}
-    on.pointerleave={if not fingers.is_carrying { game.aim_away() }}
-    on.click={
-      if game.held is none { return }
-      aim(event)
-      game.put_down()
-    }
+    on.pointermove={if @is_pointing { aim(event) }}
+    on.pointerleave={if @is_pointing { game.aim_away() }}
+    on.pointerup={@release = event}
+    on.click={put_down(event)}
   >
     <rect class="walls" width={@frame.width} height={@frame.height}/>
     for index, piece in game.packing.pieces key index {
@@ -63,4 +81,28 @@ pub view Ground(game: puzzle, fingers: hand) {
       <Bed patch={layout.scaled(nook, @scale)} side={nook.side} class="aimed"/>
     }
   </svg>
+  if not game.choices.is_empty() { <Choices game={game} x={@menu_at.0} y={@menu_at.1}/> }
+}
+
+// Asks which of some close dots was meant. It opens clear of the point in the window where they
+// are.
+view Choices(game: puzzle, x: F64, y: F64) {
+  <menus.ContextMenu
+    anchor={:point(x, y)}
+    placement={Placement { align: :center, gap: 28 }}
+    popup_label="Which gold dot?"
+    on.close={game.aim_away()}
+  >
+    for nook in game.choices key (nook.x, nook.y) {
+      <menus.MenuItem
+        on.focus={game.aim_for(nook)}
+        on.click={
+          game.aim_for(nook)
+          game.put_down()
+        }
+      >
+        "Put it {nook.x.with_commas()} across and {nook.y.with_commas()} down"
+      </menus.MenuItem>
+    }
+  </menus.ContextMenu>
 }

@@ -47,7 +47,8 @@ view Puzzle(garden: Perfect) {
   }
 
   fn steer(event: KeyboardEvent) {
-    if @game.held is none { return }
+    // The menu of close dots has keys of its own.
+    if @game.held is none or not @game.choices.is_empty() { return }
     match event.key {
       "ArrowRight" | "ArrowDown" => @game.step_aim(1)
       "ArrowLeft" | "ArrowUp" => @game.step_aim(-1)
