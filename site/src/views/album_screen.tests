@@ -1,5 +1,5 @@
 import test_tabs { BrowserTab, css, open_tab, role }
-import ../steps { first_cure, first_cure_notice, garden_size, second_cure, stamp }
+import ../steps { first_cure, first_cure_notice, garden_size, open_sketch, second_cure, stamp }
 
 with test_tabs
 
@@ -49,6 +49,21 @@ test "a garden that's removed can be put back" {
   expect own_gardens(tab) == ["57 × 55"]
   tab.click("Put it back")
   expect own_gardens(tab) == ["65 × 47", "57 × 55"]
+}
+
+test "it's put back even if the sketch has since filed the same squares another way" {
+  removed = "A0022B2051C2143D4154E0215F1223G1335H3344I3455J5065"
+  tab = open_sketch("A3052B0031C1133D0114E4255F3243G2345H1324I0425J5065")
+  tab.store(:local, "album", `{"codes": ["` + removed + `"]}`)
+  for step in ["Album", "Remove 65 × 32", "Garden", "Split down", "Undo"] { tab.click(step) }
+  another_way = "The album has these squares already, fitted together another way."
+  expect not tab.is_visible(another_way) and tab.texts(css(".tally")) == ["1"]
+  tab.click("Put it back")
+  expect tab.is_visible(another_way)
+  expect tab.is_visible("Put 65\u{a0}×\u{a0}32 back, in place of the garden with the same squares.")
+  tab.click("Album")
+  expect own_gardens(tab) == ["65 × 32"]
+  expect tab.attribute("Scramble 65 × 32", "href") == "/pack/{removed}"
 }
 
 test "a classic opens in the sketch, without becoming the player's or losing their work" {
