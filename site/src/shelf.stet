@@ -28,7 +28,7 @@ pub action throw_out(garden: Perfect) {
     "Removed {unbroken_size(garden)} from the album.",
     "Put it back",
   ) {
-    _ = @saved.change(it => it.add(garden))
+    _ = @saved.change(it => it.put_back(garden))
   }
 }
 

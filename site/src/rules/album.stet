@@ -116,6 +116,30 @@ pub fn Album.remove(edit self, garden: Perfect) {
   @codes.retain(code => Perfect.read(code) != garden)
 }
 
+// Undoes a garden's removal. Returns true if another with its walls and squares had to make way.
+pub fn Album.put_back(edit self, garden: Perfect) -> Bool {
+  // The album shows this very plan again, whatever has gone in meanwhile.
+  claim if Perfect.read(garden.code()) returns _ { @keeps(garden) }
+
+  // It's the only one with those walls and squares, and every other garden is as it was.
+  claim every other: Perfect {
+    if other != garden {
+      @keeps(other) == ((old self).keeps(other) and not is_rival(other, garden))
+    }
+  }
+
+  claim result == any other: Perfect { (old self).keeps(other) and is_rival(other, garden) }
+  claim @packed == old @packed
+
+  _ = @add(garden)
+  false
+}
+
+// Whether they're different plans, of which an album keeps only one.
+spec fn is_rival(other: Perfect, garden: Perfect) -> Bool {
+  other != garden and other.solved.signature() == garden.solved.signature()
+}
+
 pub fn Album.mark_packed(edit self, garden: Perfect) {
   claim @codes == old @codes
   claim every signature: Signature {
