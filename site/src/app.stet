@@ -9,8 +9,10 @@ import ./views/frame { Frame }
 import ./views/planner
 import ./views/puzzle_screen
 
-// Nothing removes a garden from the album but the action that offers to put it back.
+// Nothing removes a garden from the album but the action that offers to put it back, and only
+// that action puts one in another's place.
 claim never uses Album.remove except [shelf.throw_out]
+claim never uses Album.put_back except [shelf.throw_out]
 
 // A garden is only marked as packed after a puzzle has been found finished.
 claim before Album.mark_packed(_, _) { Packing.is_finished returned true }

@@ -28,8 +28,15 @@ pub action throw_out(garden: Perfect) {
     "Removed {unbroken_size(garden)} from the album.",
     "Put it back",
   ) {
-    _ = @saved.change(it => it.put_back(garden))
+    put_back(garden)
   }
+}
+
+fn put_back(garden: Perfect) {
+  has_replaced = @saved.change(it => it.put_back(garden))
+  if @saved.has_failed { return }
+  size = unbroken_size(garden)
+  toasts.show(if has_replaced { "Put {size} back, in place of the garden with the same squares." } else { "Put {size} back in the album." }, kind: :success)
 }
 
 pub fn mark_packed(garden: Perfect) { @saved.change(it => it.mark_packed(garden)) }

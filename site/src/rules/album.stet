@@ -131,8 +131,15 @@ pub fn Album.put_back(edit self, garden: Perfect) -> Bool {
   claim result == any other: Perfect { (old self).keeps(other) and is_rival(other, garden) }
   claim @packed == old @packed
 
-  _ = @add(garden)
-  false
+  has_rival = @codes.any(code => has_squares_of(code, garden) and Perfect.read(code) != garden)
+  place = @codes.find_where(code => has_squares_of(code, garden)) else @codes.size
+  later = @codes[place..].filter(code => not has_squares_of(code, garden))
+  @codes = @codes[..place] + [garden.code()] + later
+  has_rival
+}
+
+fn has_squares_of(code: Str, garden: Perfect) -> Bool {
+  Perfect.read(code)?.solved.signature() == garden.solved.signature()
 }
 
 // Whether they're different plans, of which an album keeps only one.

@@ -55,7 +55,7 @@ test "removing a garden leaves the others" {
 
 // The first two are one garden, upright and on its side.
 type Pick = nine | nine_turned | ten | other_ten | classic
-type Change = add(Pick) | remove(Pick) | pack(Pick)
+type Change = add(Pick) | remove(Pick) | put_back(Pick) | pack(Pick)
 type Changes = List<Change> where it.size <= 12
 
 table code_of(pick: Pick) -> Str {
@@ -84,6 +84,13 @@ test "the album agrees with a plain list" (changes: Changes) {
       :remove(pick) => {
         album.remove(picked(pick))
         kept.retain(other => other != pick)
+      }
+      // A classic can't be removed, so it's never put back.
+      :put_back(:classic) => {}
+      :put_back(pick) => {
+        twin = kept.find_where(other => upright(other) == upright(pick))
+        expect album.put_back(picked(pick)) == (twin is not none and not kept.has(pick))
+        if twin is some(at) { kept[at] = pick } else { kept.push(pick) }
       }
       :pack(pick) => {
         album.mark_packed(picked(pick))

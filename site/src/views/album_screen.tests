@@ -49,6 +49,7 @@ test "a garden that's removed can be put back" {
   expect own_gardens(tab) == ["57 × 55"]
   tab.click("Put it back")
   expect own_gardens(tab) == ["65 × 47", "57 × 55"]
+  expect tab.is_visible("Put 65\u{a0}×\u{a0}47 back in the album.")
 }
 
 test "it's put back even if the sketch has since filed the same squares another way" {
