@@ -1,5 +1,5 @@
-import test_tabs { css, open_tab }
-import ../steps { choose, garden_size, sides, stamp }
+import test_tabs { BrowserTab, css, open_tab }
+import ../steps { choose, flip, garden_size, open_sketch, sides, stamp }
 
 with test_tabs
 
@@ -40,6 +40,36 @@ test "a plot that can't be removed stays, and the page says why" {
   tab.click("Start afresh")
   tab.click("Remove")
   expect tab.is_visible("The last plot has to stay.")
+}
+
+// The junction that Remove's notice names, if it names one.
+fn advised_junction(tab: BrowserTab) -> Text? {
+  notice = tab.texts(css(".toast")).join("")
+  (junction, _) = (try notice.cut_text("Flip the junction ").1).cut_text(" first.")
+  junction
+}
+
+test "Remove names a junction whose flip frees the plot" {
+  tab = open_tab("/")
+  choose(tab, "Femi")
+  tab.click("Remove")
+  cures: List<Text> = [
+    "above Ada and Bram", "below Ada and Femi", "left of Ada and Hugo", "left of Bram and Femi",
+    "right of Bram and Greta", "above Femi and Greta", "below Ines and Greta",
+  ]
+
+  expect cures.any(cure => advised_junction(tab) == cure)
+  flip(tab, [advised_junction(tab) else panic("it named one")])
+  tab.click("Remove")
+  expect tab.texts(css(".rough span")).join(" ") == "Ada Bram Cleo Dev Edith Greta Hugo Ines Jun"
+}
+
+test "or it says that one flip won't do" {
+  tab = open_sketch("A0435B2233C2041D4061E1023F0334G2162H3255I5265J0013")
+  choose(tab, "Bram")
+  tab.click("Remove")
+  expect tab.is_visible("Bram’s plot is hemmed in. It takes more than one flip to free it.")
+  expect (garden_size(tab), tab.count(css(".rough"))) == ("76 × 71", 10) and tab.is_disabled("Undo")
 }
 
 test "splitting stops when the gardeners run out" {
