@@ -1,4 +1,7 @@
 import test_tabs { BrowserTab, css, open_tab }
+import ../rules/edits
+import ../rules/plan_code
+import ../rules/samples { stirred }
 import ../steps { choose, flip, garden_size, open_sketch, sides, stamp }
 
 with test_tabs
@@ -70,6 +73,37 @@ test "or it says that one flip won't do" {
   tab.click("Remove")
   expect tab.is_visible("Bram’s plot is hemmed in. It takes more than one flip to free it.")
   expect (garden_size(tab), tab.count(css(".rough"))) == ("76 × 71", 10) and tab.is_disabled("Undo")
+}
+
+test "whenever Remove refuses, it changes nothing and its advice is true" {
+  set_time_limit(120s)
+
+  // These have hemmed-in plots, and one of the last plan's takes more than one flip.
+  (seed, plots) = each((5, 14), (18, 14), (22, 14), (1, 26), (17, 26), (19, 26))
+  plan = stirred(seed, plots)
+  hemmed = plan.plots.map(plot => plot.owner).filter(owner => edits.remove(plan, owner) is none)
+  expect not hemmed.is_empty()
+  flipped = edits.junctions(plan).map(junction => edits.flip(plan, junction))
+  tab = open_sketch(plan_code.write(plan))
+  before = sides(tab)
+  for owner in hemmed {
+    name = gardeners.name(owner)
+    choose(tab, name)
+    tab.click("Remove")
+    expect sides(tab) == before and tab.is_disabled("Undo")
+    advice = advised_junction(tab)
+    expect (advice is none) == flipped.all(next => edits.remove(next, owner) is none)
+    expect (advice is none) == tab.has_text(css(".toast"), "more than one flip")
+    tab.click("Dismiss")
+    if advice is some(junction) {
+      flip(tab, [junction])
+      tab.click("Remove")
+      expect tab.count(css(".rough")) == plan.plots.size - 1
+        and tab.texts(css(".whose")) != ["{name}’s plot"]
+      for _ in 0..2 { tab.click("Undo") }
+      tab.reload()
+    }
+  }
 }
 
 test "splitting stops when the gardeners run out" {
