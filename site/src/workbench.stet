@@ -3,7 +3,7 @@ import storage
 import extra/undo
 import widgets/toasts
 import ./rules/edits { Junction, Run }
-import ./rules/gardeners
+import ./rules/minutes
 import ./rules/perfect { Perfect }
 import ./rules/plan { Owner, Plan, max_plots }
 import ./rules/plan_code
@@ -67,8 +67,7 @@ pub fn remove() {
   match edits.remove(@plan, @chosen) {
     some(next) => change_to(next)
     none if @plan.plots.size == 1 => toasts.show("The last plot has to stay.")
-    none =>
-      toasts.show("{gardeners.name(@chosen)}’s plot is hemmed in. Flip one of its corners first.")
+    none => toasts.show(minutes.hemmed_in_note(@plan, @chosen))
   }
 }
 

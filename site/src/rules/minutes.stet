@@ -1,7 +1,8 @@
 // What the committee has to say about a plan, as it's read out.
+import ./edits { Junction, Run }
 import ./gardeners
 import ./perfect { Perfect }
-import ./plan { Owner }
+import ./plan { Owner, Plan }
 import ./square { Square }
 import ./survey { Survey }
 import ./verdict { Verdict }
@@ -17,6 +18,29 @@ pub fn inside_out_note(solved: Survey) -> Text? {
   turned = solved.plan.plots.filter(plot => solved.is_inside_out(plot))
   if turned.is_empty() { return none }
   "Fences slid past each other, so {list_names(turned.map(plot => plot.owner))} got new neighbors."
+}
+
+// What it would take to remove a plot that can't be removed as it is.
+pub fn hemmed_in_note(plan: Plan, owner: Owner) -> Text {
+  advice = match edits.freeing_flip(plan, owner) {
+    some(junction) => "Flip the junction {junction_name(junction)} first."
+    none => "It takes more than one flip to free it."
+  }
+
+  "{gardeners.name(owner)}’s plot is hemmed in. {advice}"
+}
+
+// Such as "above Ada and Bram".
+pub fn junction_name(junction: Junction) -> Text {
+  (first, second) = (gardeners.name(junction.first.owner), gardeners.name(junction.second.owner))
+  "{place(junction.run, junction.is_at_start())} {first} and {second}"
+}
+
+table place(run: Run, is_at_start: Bool) -> Str {
+  :upright | true  => "above"
+  :upright | false => "below"
+  :level   | true  => "left of"
+  :level   | false => "right of"
 }
 
 pub fn wording(wish: Wish) -> Text {

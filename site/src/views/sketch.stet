@@ -1,6 +1,7 @@
 // The rough plan, in which every plot has room to be worked on whatever its true size.
 import ../rules/edits { Junction, Stretch }
 import ../rules/gardeners
+import ../rules/minutes
 import ../rules/plan { Owner, Plan, Plot }
 import ../rules/survey { Survey }
 import ../rules/verdict { judge }
@@ -81,7 +82,7 @@ view Post(plan: Plan, junction: Junction, is_advised: Bool, on.flip) {
   <button
     class="plain post"
     class.advised={is_advised}
-    aria-label={label(junction)}
+    aria-label="Flip the junction {minutes.junction_name(junction)}"
     aria-description={if is_advised { "The gold post" }}
     style.left="{across(plan, junction.x)}%"
     style.top="{down(plan, junction.y)}%"
@@ -118,16 +119,4 @@ fn identity(junction: Junction) -> (Owner, Owner, Bool) {
   }
 
   (min(first.owner, second.owner), max(first.owner, second.owner), is_second_end)
-}
-
-fn label(junction: Junction) -> Text {
-  (first, second) = (gardeners.name(junction.first.owner), gardeners.name(junction.second.owner))
-  "Flip the junction {place(junction.run, junction.is_at_start())} {first} and {second}"
-}
-
-table place(run: edits.Run, is_at_start: Bool) -> Str {
-  :upright | true  => "above"
-  :upright | false => "below"
-  :level   | true  => "left of"
-  :level   | false => "right of"
 }

@@ -38,7 +38,7 @@ test "a plot that can't be removed stays, and the page says why" {
   tab = open_tab("/")
   choose(tab, "Ines")
   tab.click("Remove")
-  expect tab.is_visible("Ines’s plot is hemmed in. Flip one of its corners first.")
+  expect tab.is_visible("Ines’s plot is hemmed in. Flip the junction above Femi and Greta first.")
   expect tab.is_disabled("Undo")
   tab.click("Start afresh")
   tab.click("Remove")
