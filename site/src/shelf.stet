@@ -36,7 +36,14 @@ fn put_back(garden: Perfect) {
   has_replaced = @saved.change(it => it.put_back(garden))
   if @saved.has_failed { return }
   size = unbroken_size(garden)
-  toasts.show(if has_replaced { "Put {size} back, in place of the garden with the same squares." } else { "Put {size} back in the album." }, kind: :success)
+  toasts.show(
+    if has_replaced {
+      "Put {size} back, in place of the garden with the same squares."
+    } else {
+      "Put {size} back in the album."
+    },
+    kind: :success,
+  )
 }
 
 pub fn mark_packed(garden: Perfect) { @saved.change(it => it.mark_packed(garden)) }

@@ -82,10 +82,16 @@ pub fn remove(plan: Plan, owner: Owner) -> Plan? {
   none
 }
 
-// A junction whose flip lets the plot be removed, if there is one. It needn't be one of its corners.
+// A junction whose flip lets the plot be removed, if there is one. It needn't be one of its
+// corners.
 pub fn freeing_flip(plan: Plan, owner: Owner) -> Junction? {
-  claim if result is some(junction) { junctions(plan).has(junction) and remove(flip(plan, junction), owner) is not none }
-  claim if result is none { every junction in junctions(plan) { remove(flip(plan, junction), owner) is none } }
+  claim if result is some(junction) {
+    junctions(plan).has(junction) and remove(flip(plan, junction), owner) is not none
+  }
+
+  claim if result is none {
+    every junction in junctions(plan) { remove(flip(plan, junction), owner) is none }
+  }
 
   junctions(plan).first_where(junction => remove(flip(plan, junction), owner) is not none)
 }
