@@ -79,6 +79,8 @@ page in Chromium.
 
 ### Bugs, worst first
 
+It has since been fixed.
+
 1. **Back shows an old sketch, and the next flip saves it over the newer one.** Open the garden in a
    new browser. In the same tab, go by the address bar to a puzzle's link, such as
    `/pack/A0022B2043C4081D4173E7184F0216G1223H1336I3355J5374K5465L6486M3566`. Click **Garden**, and
@@ -91,6 +93,8 @@ page in Chromium.
 ### For the owner to decide
 
 I tried each of these. README.md names all but the second.
+
+The owner has since decided them all, and README.md has the rules and limits as they are now.
 
 - **Should a half-done puzzle be found again after Redraw?** Flip right of Edith and Jun, and then
   below Greta and Dev. Press **Scramble it** and place four pieces. Go to the garden, press Redraw,
@@ -130,7 +134,8 @@ review hadn't. I didn't try its bug again, and no code has changed since.
 
 ### Bugs, worst first
 
-I found no lost work, wrong side, wrong verdict or error. This one is small.
+I found no lost work, wrong side, wrong verdict or error. This one is small, and has since been
+fixed.
 
 1. **Flipping a corner doesn't always free a hemmed-in plot.** In the opening sketch, choose Femi
    and press **Remove**. The page says "Femi's plot is hemmed in. Flip one of its corners first."
@@ -142,6 +147,8 @@ I found no lost work, wrong side, wrong verdict or error. This one is small.
 ### For the owner to decide
 
 I tried each of these. README.md names only the second.
+
+The owner has since decided them all, and README.md has the rules and limits as they are now.
 
 - **Should Redraw be offered whenever the sketch has other neighbors than the garden?** Flip left
   of Ines and Jun, which makes 99 × 76. The sketch has Greta by Ines and Femi by Hugo. The garden
