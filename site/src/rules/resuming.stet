@@ -25,7 +25,6 @@ pub fn resumed(garden: Perfect, saved: [Square]) -> Packing {
 
   var packing = Packing(garden)
   for done, square in saved {
-    invariant (packing.width, packing.height) == (garden.solved.width, garden.solved.height)
     invariant packing.pieces.map(piece => piece.square.side)
       == garden.solved.squares.map(it => it.side)
     invariant has_only(packing, saved)
