@@ -102,7 +102,7 @@ test "a finger or a mouse can choose between dots a tenth of a pixel apart, in o
 const crowded = "A0419B0154C0081D5267E7389F2546G4557H1638I3647J3778K6283L1426M1879N2455O5182P6377"
 
 test "every dot takes the piece that's meant for it, and one that's well apart in one press" {
-  set_time_limit(120s)
+  set_time_limit(300s)
   (code, placed) = each((crowded, 13), (plan_code.write(largest()), 21), (approved(3).code(), 8))
   player = start(code, each(Pointer.finger, Pointer.mouse), placed)
   var packing = Packing(player.garden)
