@@ -1,21 +1,12 @@
-import ./edits
-import ./hints { Search }
 import ./plan { Plan }
 import ./plan_code
-import ./samples { largest, nine_squares, pinwheel, stirred }
-import ./survey { survey }
-
-fn perfect(plan: Plan) -> Perfect { Perfect.of(survey(plan)) else panic("it wasn't approved") }
+import ./samples { followed, largest, nine_garden, nine_squares, perfect, pinwheel, stirred }
 
 // Adds a garden that the album doesn't have yet.
 fn collect(edit album: Album, plots: Int) {
-  var plan = stirred(album.codes.size, plots)
-  var search = Search(plan, album.signatures())
-  var progress = search.step()
-  while progress == :searching { progress = search.step() }
-  :found(route) = progress else panic("no garden was found")
-  for junction in route { plan = edits.flip(plan, junction) }
-  expect album.add(perfect(plan))
+  start = stirred(album.codes.size, plots)
+  found = followed(start, album.signatures()) else panic("no garden was found")
+  expect album.add(perfect(found.plan))
 }
 
 test "the classics solve to their published sizes" {
@@ -31,10 +22,10 @@ test "the classics solve to their published sizes" {
 test "a garden goes in once, whichever way up it is" {
   var album = Album {}
   on_its_side = Plan.of(nine_squares().plots.map(plot => plot.transposed())) else panic("no plan")
-  expect album.add(perfect(nine_squares()))
+  expect album.add(nine_garden())
   expect not album.add(perfect(on_its_side))
   expect not album.add(Classic.brooks.garden())
-  expect album.gardens() == [perfect(nine_squares())]
+  expect album.gardens() == [nine_garden()]
 }
 
 test "a saved code that's garbled or refused isn't shown" {
@@ -42,7 +33,7 @@ test "a saved code that's garbled or refused isn't shown" {
     codes: ["weeds", plan_code.write(pinwheel()), "A0011", plan_code.write(nine_squares())],
   }
 
-  expect album.gardens() == [perfect(nine_squares())]
+  expect album.gardens() == [nine_garden()]
 }
 
 test "removing a garden leaves the others" {

@@ -1,4 +1,4 @@
-import ./packing { empty_packing }
+import ./samples { empty_packing }
 
 test "there's no next piece where the placed ones are wrong" {
   var packing = empty_packing()

@@ -1,24 +1,4 @@
-import ./samples { nine_squares, pinwheel, stirred }
-
-// Runs a search to its end, and makes the flips that it finds.
-fn followed(start: Plan, known: [Signature]) -> Survey? {
-  var search = Search(start, known)
-  loop {
-    match search.step() {
-      :searching => continue
-      :stumped => return none
-      :found(route) => {
-        var plan = start
-        for junction in route {
-          expect edits.junctions(plan).has(junction)
-          plan = edits.flip(plan, junction)
-        }
-
-        return survey(plan)
-      }
-    }
-  }
-}
+import ./samples { followed, nine_squares, pinwheel, stirred }
 
 test "following the hints leads to approval" {
   end = followed(stirred(each(0..3), each(9, 10, 13, 20, 26)), []) else panic("no route was found")

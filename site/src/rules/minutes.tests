@@ -1,5 +1,5 @@
 import ./plan { Plan, max_plots }
-import ./samples { drawn, largest, nine_squares, pinwheel }
+import ./samples { drawn, largest, nine_garden, nine_squares, pinwheel }
 import ./survey { survey }
 import ./verdict { judge }
 
@@ -17,9 +17,7 @@ expect inside_out_note(survey(pinwheel())) is none
 expect inside_out_note(survey(largest()))
   == "Fences slid past each other, so Greta and Yara got new neighbors."
 
-fn lack_in_nine(wish: Wish) -> Text? {
-  lack(wish, Perfect.of(survey(nine_squares())) else panic("it's approved"))
-}
+fn lack_in_nine(wish: Wish) -> Text? { lack(wish, nine_garden()) }
 
 expect lack_in_nine(:approval) is none and lack_in_nine(:walls(32, 33)) is none
 expect lack_in_nine(:walls(104, 105)) == "The walls should be 104 × 105, either way round."

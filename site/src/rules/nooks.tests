@@ -1,7 +1,6 @@
 import ./album { Classic }
-import ./packing { empty_packing }
 import ./perfect { Perfect }
-import ./samples { approved, mothers_way, nine_squares }
+import ./samples { approved, empty_packing, mothers_way, nine_squares }
 import ./survey { survey }
 
 fn corners(squares: [Square]) -> List<(Int, Int)> { squares.map(square => (square.x, square.y)) }

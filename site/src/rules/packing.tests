@@ -1,10 +1,5 @@
-import ./samples { nine_squares }
+import ./samples { empty_packing, nine_squares }
 import ./survey { survey }
-
-// Its pieces are 18, 15, 7, 8, 14, 4, 10, 1 and 9, in a garden of 33 by 32.
-pub fn empty_packing() -> Packing {
-  Packing(Perfect.of(survey(nine_squares())) else panic("it wasn't approved"))
-}
 
 test "pieces may touch, but not overlap or stick out" {
   var packing = empty_packing()

@@ -1,8 +1,7 @@
-import ./census { arrangements }
 import ./edits
 import ./plan_code
 import ./samples {
-  PlotCount, Step, drawn, largest, nine_squares, pinwheel, played, stirred, turned,
+  PlotCount, Step, arrangements, drawn, largest, nine_squares, pinwheel, played, stirred, turned,
 }
 
 expect redraw(survey(nine_squares())) is none and redraw(survey(pinwheel())) is none

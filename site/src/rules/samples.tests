@@ -1,12 +1,13 @@
-// Plans for the other tests to use.
+// The plans, gardens and puzzles that tests share.
 import random
 import ./edits { Run }
 import ./hints { Search }
+import ./packing { Packing }
 import ./perfect { Perfect }
 import ./plan { Owner, Plan, Plot, max_plots }
 import ./plan_code
 import ./square { Square }
-import ./survey { survey }
+import ./survey { Signature, Survey, survey }
 
 // Reads a picture in which each letter is a patch of that gardener's plot.
 pub fn plots_in(picture: [Str]) -> List<Plot> {
@@ -64,6 +65,14 @@ fn after(plan: Plan, step: Step) -> Plan? {
 // Moroń's rectangle of 1925, which is 33 by 32.
 pub fn nine_squares() -> Plan { drawn(["AABBB", "AACCD", "EFCCD", "EGGHD", "EGGII"]) }
 
+pub fn perfect(plan: Plan) -> Perfect { Perfect.of(survey(plan)) else panic("it wasn't approved") }
+
+// Ada's 18 and Bram's 15 are along the top wall, and Edith's 14 and Ines's 9 in the bottom corners.
+pub fn nine_garden() -> Perfect { perfect(nine_squares()) }
+
+// Its pieces are 18, 15, 7, 8, 14, 4, 10, 1 and 9, in a garden of 33 by 32.
+pub fn empty_packing() -> Packing { Packing(nine_garden()) }
+
 // The squares of Brooks's garden as his mother packed them, which is no mirror of his own way.
 pub fn mothers_way() -> List<Square> {
   code = "B0023C2051A5072E2145D4154G5264F6277H0317J1325I4466L1537K3546M3667"
@@ -79,16 +88,26 @@ pub fn largest() -> Plan {
 
 pub type PlotCount = Int where 1 <= it <= max_plots
 
-// An approved garden of 12 to 26 plots. In most of them, some fences have slid past each other.
-pub fn approved(seed: u16) -> Perfect {
-  var plan = stirred(seed, 12 + Int(seed) % 15), search = Search(plan, [])
+// Runs a hint search to its end, and makes the flips that it finds. It's none if the search gives
+// up.
+pub fn followed(start: Plan, known: [Signature]) -> Survey? {
+  var search = Search(start, known), plan = start
   var progress = search.step()
   while progress == :searching { progress = search.step() }
+  :found(route) = progress else return none
+  for junction in route {
+    expect edits.junctions(plan).has(junction)
+    plan = edits.flip(plan, junction)
+  }
 
+  survey(plan)
+}
+
+// An approved garden of 12 to 26 plots. In most of them, some fences have slid past each other.
+pub fn approved(seed: u16) -> Perfect {
   // From a few plans the search gives up, as it's allowed to.
-  :found(route) = progress else return approved(seed +% 1)
-  for junction in route { plan = edits.flip(plan, junction) }
-  Perfect.of(survey(plan)) else panic("the hints didn't lead to approval")
+  solved = followed(stirred(seed, 12 + Int(seed) % 15), []) else return approved(seed +% 1)
+  perfect(solved.plan)
 }
 
 // One of the eight ways to turn or mirror a plan, with the plots handed to other gardeners.
@@ -118,4 +137,36 @@ pub fn two_ways(plan: Plan) -> List<Plan> {
     added = Plot { owner, left: 0, top, right: plan.columns, bottom: top + 1 }
     Plan.of(lowered + [added]) else panic("it's still a plan")
   })
+}
+
+// One plan for each arrangement that flips can reach.
+pub fn arrangements(plots: Int) -> List<Plan> {
+  var found: List<Plan> = [stirred(0, plots)], next = 0
+  var seen = Set.of([arrangement_of(found[0])])
+  while next < found.size {
+    for junction in edits.junctions(copy found[next]) {
+      flipped = edits.flip(found[next], junction)
+      if seen.add(arrangement_of(flipped)) { found.push(flipped) }
+    }
+
+    next += 1
+  }
+
+  found
+}
+
+// Lists the level fences above and below each plot, numbered in the order that a walk down from the
+// top wall meets them. Plans that differ only in where unrelated fences stand give the same list.
+fn arrangement_of(plan: Plan) -> List<(Int, Int)> {
+  plots = plan.plots.sorted_by(plot => plot.left)
+  var met: List<Int> = [0], pairs = List<(Int, Int)>()
+  for above in 0..=plan.rows {
+    for plot in plots {
+      if plot.top != met[above] { continue }
+      if not met.has(plot.bottom) { met.push(plot.bottom) }
+      pairs.push((above, met.find(plot.bottom) else panic("it was just added")))
+    }
+  }
+
+  pairs
 }

@@ -1,16 +1,13 @@
-import ./samples { approved, nine_squares }
-import ./survey { survey }
+import ./samples { approved, nine_garden }
 
-// Ada's 18 and Bram's 15 are along the top wall, and Edith's 14 and Ines's 9 in the bottom corners.
-fn nine() -> Perfect {
-  Perfect.of(survey(nine_squares())) else panic("it's approved")
-}
+expect Wish.approval.is_met_by(nine_garden())
+expect Wish.walls(33, 32).is_met_by(nine_garden()) and Wish.walls(32, 33).is_met_by(nine_garden())
 
-expect Wish.approval.is_met_by(nine())
-expect Wish.walls(33, 32).is_met_by(nine()) and Wish.walls(32, 33).is_met_by(nine())
-expect not Wish.walls(33, 33).is_met_by(nine()) and not Wish.walls(66, 64).is_met_by(nine())
-expect Wish.largest(0).is_met_by(nine()) and not Wish.largest(1).is_met_by(nine())
-expect Wish.apart(0, 8).is_met_by(nine()) and not Wish.apart(1, 0).is_met_by(nine())
+expect not Wish.walls(33, 33).is_met_by(nine_garden())
+  and not Wish.walls(66, 64).is_met_by(nine_garden())
+
+expect Wish.largest(0).is_met_by(nine_garden()) and not Wish.largest(1).is_met_by(nine_garden())
+expect Wish.apart(0, 8).is_met_by(nine_garden()) and not Wish.apart(1, 0).is_met_by(nine_garden())
 
 test "a corner isn't a fence, and nor is a line that two plots only both lie along" {
   own = Square { owner: 0, x: 10, y: 10, side: 4 }
