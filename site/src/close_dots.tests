@@ -1,7 +1,7 @@
 // Puts pieces down where their gold dots are too close together to point at.
 import json
 import test_tabs { BrowserTab, css, open_blank_tab, open_tab, role, wait }
-import ./puzzle { bare_ground, progress }
+import ./puzzle_steps { bare_ground, progress }
 import ./rules/nooks
 import ./rules/packing { Packing }
 import ./rules/perfect { Perfect }

@@ -1,54 +1,25 @@
 import json
 import random
 import test_tabs { BrowserTab, css, open_blank_tab, open_tab }
+import ./puzzle_steps {
+  address_of, bare_ground, bed_of, carry, click_at, nine_sides, open_puzzle, place_by_keys,
+  placed_pieces, press_place_one, progress, puzzle_address,
+}
 import ./rules/album { Classic }
-import ./rules/gardeners
-import ./rules/plan { Owner }
 import ./rules/plan_code
 import ./rules/samples { largest, mothers_way, nine_squares, pinwheel }
 import ./steps { first_cure }
 
 with test_tabs
 
-pub const nine_sides = [18, 15, 14, 10, 9, 8, 7, 4, 1]
-
-// Its pieces have those sides, in a garden of 33 by 32.
-pub fn puzzle_address() -> Text { "/pack/{plan_code.write(nine_squares())}" }
-
 const saved_key = "pieces 33x32 1,4,7,8,9,10,14,15,18"
-
-pub fn open_puzzle() -> BrowserTab { open_tab(puzzle_address()) }
-
-pub fn progress(tab: BrowserTab) -> Text { tab.texts(css(".progress")).join("") }
-
-pub fn bare_ground(tab: BrowserTab) -> Text {
-  tab.texts(css(".bare")).join("").replace("Bare ground: ", "")
-}
-
-// The point is in the garden's units.
-fn point_at(tab: BrowserTab, x: F64, y: F64) {
-  unit = tab.bounding_box(css("#ground")).width / 33.0
-  tab.point_at(css("#ground"), x * unit, y * unit)
-}
-
-fn click_at(tab: BrowserTab, x: F64, y: F64) {
-  point_at(tab, x, y)
-  tab.pointer_down()
-  tab.pointer_up()
-}
-
-pub fn place_by_keys(tab: BrowserTab, side: Int) {
-  tab.press_in("Pick up the {side.with_commas()}", "enter")
-  tab.press("right")
-  tab.press("enter")
-}
 
 test "an approved plan is scrambled, packed, and marked so in the album" {
   tab = open_tab("/")
   tab.click(first_cure)
   tab.click("Scramble it")
   expect bare_ground(tab) == "3,055" and tab.count(css(".piece")) == 10
-  for _ in 0..10 { tab.click("Place one") }
+  press_place_one(tab, 10)
   expect tab.is_visible("Packed") and bare_ground(tab) == "0" and tab.is_disabled("Place one")
   tab.click("Album")
   expect tab.texts(css(".own .badge")) == ["Packed"] and tab.count(css(".classics .badge")) == 0
@@ -137,14 +108,6 @@ test "a link to a refused plan, or to no plan, isn't a puzzle" {
   expect bare_ground(tab) == "8,400"
 }
 
-// Presses on the target, and carries it to a point in the garden without letting go.
-pub fn carry(tab: BrowserTab, target: Str, x: F64, y: F64) {
-  tab.point_at(target, 12.0, 12.0)
-  tab.pointer_down()
-  point_at(tab, x + 1.0, y + 1.0)
-  point_at(tab, x, y)
-}
-
 test "a piece is dragged in, moved, and dragged out" {
   tab = open_puzzle()
   carry(tab, "Pick up the 10", 4.0, 6.0)
@@ -180,7 +143,7 @@ test "a drag that's given up, or ends nowhere, leaves the piece where it was" {
 test "a finger can drag a piece or tap it into place, and a canceled touch places nothing" {
   tab = open_blank_tab()
   tab.add_touch_screen()
-  tab.visit("/pack/{plan_code.write(nine_squares())}")
+  tab.visit(puzzle_address())
   for side in [18, 15] {
     tab.finger_down("Pick up the {side}", 12.0, 12.0)
     for x in [300.0, 350.0] { tab.finger_move(css("#ground"), x, 100.0) }
@@ -208,9 +171,9 @@ test "a half-done puzzle is kept, and a finished one starts over" {
   tab.click("Album")
   tab.click("Scramble 112 × 75")
   expect bare_ground(tab) == "8,400"
-  tab.visit("/pack/{plan_code.write(nine_squares())}")
+  tab.visit(puzzle_address())
   expect bare_ground(tab) == "507"
-  for _ in 0..7 { tab.click("Place one") }
+  press_place_one(tab, 7)
   expect bare_ground(tab) == "0"
   tab.reload()
   expect bare_ground(tab) == "1,056"
@@ -252,7 +215,7 @@ test "a piece that's taken back stays out after a reload, and the others stay in
 test "a puzzle isn't marked as packed until its last piece is in" {
   tab = open_tab("/album")
   tab.click("Scramble 112 × 75")
-  for _ in 0..12 { tab.click("Place one") }
+  press_place_one(tab, 12)
   album = open_tab("/album")
   expect album.count(css(".badge")) == 0 and not tab.is_visible("Packed")
   tab.click("Place one")
@@ -260,9 +223,9 @@ test "a puzzle isn't marked as packed until its last piece is in" {
 }
 
 test "the largest garden that's known can be packed" {
-  tab = open_tab("/pack/{plan_code.write(largest())}")
+  tab = open_tab(address_of(largest()))
   expect bare_ground(tab) == "477,101,859,216"
-  for _ in 0..25 { tab.click("Place one") }
+  press_place_one(tab, 25)
   expect bare_ground(tab) == "1,288,225"
   place_by_keys(tab, 1135)
   expect tab.is_visible("Packed")
@@ -315,16 +278,6 @@ fn play(tab: BrowserTab, move: Move) {
   if tab.is_visible("Packed") { tab.reload() }
 }
 
-fn bed_of(owner: Owner) -> Text { css(`.placed[data-owner="` + gardeners.name(owner) + `"]`) }
-
-// Where each gardener's piece is drawn, if it's placed.
-pub fn placed_pieces(tab: BrowserTab) -> List<Text?> {
-  nine_squares().plots.map(plot => {
-    piece = bed_of(plot.owner)
-    if tab.count(piece) > 0 { tab.attribute(piece, "transform") } else { none }
-  })
-}
-
 test "moves that are shared between two tabs come to the same as in one" {
   set_time_limit(120s)
   tabs = [open_puzzle(), open_puzzle()]
@@ -372,16 +325,16 @@ test "nor by putting one down where it saw room" {
 
 test "a puzzle that's finished in one tab stays so there, and starts over in the other" {
   (first, second) = (open_puzzle(), open_puzzle())
-  for _ in 0..8 { first.click("Place one") }
+  press_place_one(first, 8)
   second.click("Place one")
   expect second.is_visible("Packed") and bare_ground(first) == "1,056"
 }
 
 test "a puzzle can be played to the end when nothing more can be saved" {
   tab = open_puzzle()
-  for _ in 0..each(0, 1) { tab.click("Place one") }
+  press_place_one(tab, each(0, 1))
   tab.set_storage_full(true)
-  for _ in 0..tab.count(css(".piece:not(.gone)")) { tab.click("Place one") }
+  press_place_one(tab, tab.count(css(".piece:not(.gone)")))
   expect tab.is_visible("Packed")
   tab.click("Take back the 1")
   expect bare_ground(tab) == "1"

@@ -1,10 +1,11 @@
 // Gardens with the same walls and squares share one half-done puzzle.
 import random
 import test_tabs { BrowserTab, css, open_blank_tab, open_tab }
-import ./puzzle { bare_ground, open_puzzle, place_by_keys, puzzle_address }
+import ./puzzle_steps {
+  address_of, bare_ground, open_puzzle, place_by_keys, press_place_one, puzzle_address,
+}
 import ./rules/album { Classic }
 import ./rules/plan { Plan }
-import ./rules/plan_code
 import ./rules/samples { nine_squares, turned, two_ways }
 import ./rules/survey { survey }
 import ./steps { first_cure, second_cure }
@@ -13,10 +14,6 @@ with test_tabs
 
 const mirror = "/pack/A3052B0031C1133D0114E4255F3243G2345H1324I0425"
 const on_its_side = "/pack/A0022B0215C1234D1445E2051F2132G3153H3344I4355"
-
-fn help(tab: BrowserTab, times: Int) {
-  for _ in 0..times { tab.click("Place one") }
-}
 
 // Each placed piece's width and place as it's drawn, whoever's it is.
 fn drawn_pieces(tab: BrowserTab) -> List<(Text, Text)> {
@@ -33,7 +30,7 @@ fn drawn_pieces(tab: BrowserTab) -> List<(Text, Text)> {
 test "a half-done puzzle is the same from the verdict, from the album and after Redraw" {
   tab = open_tab("/")
   for step in [first_cure, second_cure, "Scramble it"] { tab.click(step) }
-  help(tab, 4)
+  press_place_one(tab, 4)
   expect [25, 24, 23, 22].all(side => tab.is_visible("Take back the {side}"))
   pieces = drawn_pieces(tab)
   var addresses = Set.of([tab.address()])
@@ -59,8 +56,6 @@ test "a garden's mirror has the same puzzle, and the garden on its side has anot
   expect bare_ground(tab) == "1,056" and drawn_pieces(tab).is_empty()
 }
 
-fn address_of(plan: Plan) -> Text { "/pack/{plan_code.write(plan)}" }
-
 fn walls_of(plan: Plan) -> (Int, Int) { (survey(plan).width, survey(plan).height) }
 
 // Puts a piece down or takes it back, asks for help, or now and then scrambles.
@@ -68,7 +63,7 @@ fn make_a_move(tab: BrowserTab, plan: Plan, edit rng: random.Rng) {
   side = survey(plan).squares[rng.below(plan.plots.size)].side
   match rng.below(8) {
     0 => tab.click("Scramble")
-    1..=3 => help(tab, 1)
+    1..=3 => press_place_one(tab, 1)
     _ if tab.is_visible("Take back the {side}") => tab.press_in("Take back the {side}", "enter")
     else => place_by_keys(tab, side)
   }
@@ -93,11 +88,11 @@ test "a puzzle opens as it was left, in any arrangement with the same walls and 
 
 test "tabs at two of its addresses see each other's moves, and can't undo them" {
   (tab, other) = (open_puzzle(), open_tab(mirror))
-  help(tab, 2)
-  help(other, 1)
+  press_place_one(tab, 2)
+  press_place_one(other, 1)
   expect bare_ground(tab) == "311" and drawn_pieces(tab) == drawn_pieces(other)
   expect tab.is_disabled("Undo")
-  help(other, 6)
+  press_place_one(other, 6)
   expect other.is_visible("Packed") and bare_ground(tab) == "1,056"
 }
 

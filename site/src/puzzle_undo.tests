@@ -1,23 +1,18 @@
 import random
 import test_tabs { BrowserTab, css, open_tab }
-import ./puzzle {
-  bare_ground, carry, nine_sides, open_puzzle, place_by_keys, placed_pieces, progress,
-  puzzle_address,
+import ./puzzle_steps {
+  address_of, bare_ground, carry, nine_sides, open_puzzle, place_by_keys, placed_pieces,
+  press_place_one, progress, puzzle_address,
 }
 import ./rules/album { Classic }
-import ./rules/plan_code
 import ./rules/samples { largest }
 
 with test_tabs
 
-fn help(tab: BrowserTab, times: Int) {
-  for _ in 0..times { tab.click("Place one") }
-}
-
 test "a Scramble can be undone, and a new step leaves nothing to redo" {
   tab = open_puzzle()
   expect tab.is_disabled("Undo") and tab.is_disabled("Redo")
-  help(tab, 3)
+  press_place_one(tab, 3)
   expect bare_ground(tab) == "311"
   before = placed_pieces(tab)
   tab.click("Scramble")
@@ -50,7 +45,7 @@ test "Place one is one step with all that it took back, and letting go is none" 
 test "undoing the last piece reopens a puzzle, which stays packed in the album" {
   tab = open_tab("/album")
   tab.click("Scramble 112 × 75")
-  help(tab, 13)
+  press_place_one(tab, 13)
   expect tab.is_visible("Packed")
   tab.click("Undo")
   expect progress(tab).starts_with("1 plot to go.") and bare_ground(tab) == "9"
@@ -62,9 +57,9 @@ test "undoing the last piece reopens a puzzle, which stays packed in the album" 
 
 test "a move in another tab makes a tab forget its steps, and an Undo is shared" {
   (first, second) = (open_puzzle(), open_puzzle())
-  help(first, 2)
+  press_place_one(first, 2)
   expect bare_ground(first) == "507"
-  help(second, 1)
+  press_place_one(second, 1)
   expect (bare_ground(first), bare_ground(second)) == ("311", "311") and first.is_disabled("Undo")
   second.click("Undo")
   expect (bare_ground(first), bare_ground(second)) == ("507", "507")
@@ -122,7 +117,7 @@ test "whatever changes the garden is one step, which only its own tab can undo, 
   empty = placed_pieces(tabs[0])
 
   // Starting near the end lets a run finish the puzzle, and undo that.
-  help(tabs[0], 7)
+  press_place_one(tabs[0], 7)
   tabs[0].reload()
   for _ in 0..50 {
     if rng.below(10) == 0 { at = 1 - at }
@@ -164,7 +159,7 @@ fn copy_storage(from: BrowserTab, to: BrowserTab, is_heard: Bool) {
 test "a tab that slept through another's moves can't undo or redo over them" {
   set_time_limit(120s)
   (tab, other) = (open_puzzle(), open_tab(puzzle_address(), browser: "other"))
-  help(tab, 3)
+  press_place_one(tab, 3)
   tab.click("Undo")
   copy_storage(tab, other, is_heard: true)
 
@@ -185,7 +180,7 @@ test "a tab that slept through another's moves can't undo or redo over them" {
 
 test "the keys still work when the button that was pressed has been disabled" {
   tab = open_puzzle()
-  help(tab, 9)
+  press_place_one(tab, 9)
   tab.press("ctrl+z")
   expect bare_ground(tab) == "1"
   tab.click("Redo")
@@ -234,7 +229,7 @@ test "scrambling an empty garden is no step, here or to another tab" {
 
 test "Undo and Redo let go of a piece, even one that's being dragged" {
   tab = open_puzzle()
-  help(tab, 1)
+  press_place_one(tab, 1)
   for (key, bare) in [("ctrl+z", "1,056"), ("ctrl+shift+z", "732")] {
     carry(tab, "Pick up the 4", 30.0, 30.0)
     expect tab.count(css(".aimed")) == 1
@@ -247,7 +242,7 @@ test "Undo and Redo let go of a piece, even one that's being dragged" {
 
 test "a piece can be undone out of the garden while it's being dragged" {
   tab = open_puzzle()
-  help(tab, 1)
+  press_place_one(tab, 1)
   carry(tab, css(".placed"), 24.0, 24.0)
   tab.press("ctrl+z")
   tab.pointer_up()
@@ -259,8 +254,8 @@ test "a piece can be undone out of the garden while it's being dragged" {
 
 test "a puzzle's steps are untouched by another puzzle, and its keys by another screen" {
   tab = open_puzzle()
-  help(tab, 2)
-  help(open_tab("/pack/{Classic.brooks.code}"), 1)
+  press_place_one(tab, 2)
+  press_place_one(open_tab("/pack/{Classic.brooks.code}"), 1)
   tab.click("Undo")
   expect bare_ground(tab) == "732"
   tab.click("Garden")
@@ -271,16 +266,16 @@ test "a puzzle's steps are untouched by another puzzle, and its keys by another 
 
 test "steps can be undone when nothing more can be saved" {
   tab = open_puzzle()
-  help(tab, each(0, 1))
+  press_place_one(tab, each(0, 1))
   before = placed_pieces(tab)
   tab.set_storage_full(true)
-  help(tab, 2)
+  press_place_one(tab, 2)
   for _ in 0..2 { tab.click("Undo") }
   expect placed_pieces(tab) == before and tab.is_enabled("Redo")
 }
 
 test "a puzzle's buttons fit on one line of a phone" {
-  tab = open_tab("/pack/{plan_code.write(largest())}")
+  tab = open_tab(address_of(largest()))
   tab.resize(340, 700)
   boxes = ["Undo", "Redo", "Place one", "Scramble"].map(button => tab.bounding_box(button))
   expect boxes.all(box => box.x >= 0.0 and box.x + box.width <= 340.0 and box.width >= 24.0)

@@ -1,4 +1,5 @@
-// What the page tests have in common.
+// What the page tests share for the sketch, the commissions and the album. The rest is in
+// puzzle_steps.tests.
 import test_tabs { BrowserTab, css, open_blank_tab }
 import ./rules/layout { Box }
 

@@ -1,6 +1,6 @@
 import random
 import test_tabs { BrowserTab, css, open_tab }
-import ./puzzle { puzzle_address }
+import ./puzzle_steps { puzzle_address }
 import ./steps { garden_size, sides }
 
 with test_tabs

@@ -1,5 +1,5 @@
 import test_tabs { BrowserTab, css, open_tab, role, wait }
-import ../puzzle { bare_ground, open_puzzle, place_by_keys, puzzle_address }
+import ../puzzle_steps { bare_ground, open_puzzle, place_by_keys, puzzle_address }
 import ../rules/album { Classic }
 import ../steps { sides }
 
