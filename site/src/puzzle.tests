@@ -2,8 +2,8 @@ import json
 import random
 import test_tabs { BrowserTab, css, open_blank_tab, open_tab }
 import ./puzzle_steps {
-  address_of, bare_ground, bed_of, carry, click_at, nine_sides, open_puzzle, place_by_keys,
-  placed_pieces, press_place_one, progress, puzzle_address,
+  address_of, any_move, bare_ground, carry, click_at, make_move, nine_sides, open_puzzle,
+  place_by_keys, placed_pieces, press_place_one, progress, puzzle_address,
 }
 import ./rules/album { Classic }
 import ./rules/plan_code
@@ -250,43 +250,21 @@ test "a second tab doesn't save over a half-done puzzle" {
   expect bare_ground(second) == "{10 * 10 + 9 * 9}"
 }
 
-// A piece that's toggled is taken back if it's placed, and placed if it isn't and there's room.
-type Move = toggle(side: Int) | help | scramble | reload
-
-fn any_move(edit rng: random.Rng) -> Move {
-  match rng.below(10) {
-    0 => :scramble
-    1 => :reload
-    2..=4 => :help
-    else => :toggle(nine_sides[rng.below(9)])
-  }
-}
-
-fn play(tab: BrowserTab, move: Move) {
-  match move {
-    :toggle(side) if tab.is_visible("Take back the {side}") => tab.click("Take back the {side}")
-    :toggle(side) => {
-      place_by_keys(tab, side)
-      tab.press("escape")
-    }
-    :help => tab.click("Place one")
-    :scramble => tab.click("Scramble")
-    :reload => tab.reload()
-  }
-
-  // A finished puzzle starts over, as it does in any other tab.
-  if tab.is_visible("Packed") { tab.reload() }
-}
-
 test "moves that are shared between two tabs come to the same as in one" {
   set_time_limit(120s)
   tabs = [open_puzzle(), open_puzzle()]
   alone = open_tab(tabs[0].address(), browser: "alone")
   var rng = random.new(each(0..3))
   for _ in 0..30 {
-    move = any_move(edit rng)
-    play(tabs[rng.below(2)], move)
-    play(alone, move)
+    move = any_move(edit rng, [(:scramble, 1), (:reload, 1), (:place_one, 3), (:toggle, 5)])
+    side = nine_sides[rng.below(9)]
+    for tab in [tabs[rng.below(2)], alone] {
+      make_move(tab, move, side)
+
+      // A finished puzzle starts over, as it does in any other tab.
+      if tab.is_visible("Packed") { tab.reload() }
+    }
+
     for tab in tabs { expect placed_pieces(tab) == placed_pieces(alone) }
   }
 }
@@ -355,8 +333,7 @@ fn follow_advice(tab: BrowserTab, edit rng: random.Rng) -> Text {
       expect tab.count(css(".placed")) == before + 1
     }
     "Click a plot in the garden to take it back." => {
-      placed = nine_squares().plots.map(plot => bed_of(plot.owner)).filter(it => tab.count(it) > 0)
-      plot = placed[rng.below(placed.size)]
+      plot = css(`.placed[data-owner="` + placed_pieces(tab)[rng.below(before)].owner + `"]`)
       tab.click(plot)
       expect tab.count(plot) == 0 and tab.count(css(".placed")) == before - 1
     }

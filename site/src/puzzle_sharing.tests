@@ -2,7 +2,8 @@
 import random
 import test_tabs { BrowserTab, css, open_blank_tab, open_tab }
 import ./puzzle_steps {
-  address_of, bare_ground, open_puzzle, place_by_keys, press_place_one, puzzle_address,
+  address_of, any_move, bare_ground, make_move, open_puzzle, place_by_keys, placed_pieces,
+  press_place_one, puzzle_address,
 }
 import ./rules/album { Classic }
 import ./rules/plan { Plan }
@@ -15,16 +16,9 @@ with test_tabs
 const mirror = "/pack/A3052B0031C1133D0114E4255F3243G2345H1324I0425"
 const on_its_side = "/pack/A0022B0215C1234D1445E2051F2132G3153H3344I4355"
 
-// Each placed piece's width and place as it's drawn, whoever's it is.
-fn drawn_pieces(tab: BrowserTab) -> List<(Text, Text)> {
-  pieces = List.filled_by(tab.count(css(".placed")), i => {
-    // The walls are the picture's first child.
-    piece = ".placed:nth-child({i + 2})"
-    width = tab.attribute(css("{piece} .crop"), "width") else panic("it has no width")
-    (width, tab.attribute(css(piece), "transform") else panic("it has no place"))
-  })
-
-  pieces.sorted()
+// Each placed piece's width and place, whoever's it is.
+fn unowned_pieces(tab: BrowserTab) -> List<(Text, Text)> {
+  placed_pieces(tab).map(piece => (piece.width, piece.place)).sorted()
 }
 
 test "a half-done puzzle is the same from the verdict, from the album and after Redraw" {
@@ -32,15 +26,15 @@ test "a half-done puzzle is the same from the verdict, from the album and after 
   for step in [first_cure, second_cure, "Scramble it"] { tab.click(step) }
   press_place_one(tab, 4)
   expect [25, 24, 23, 22].all(side => tab.is_visible("Take back the {side}"))
-  pieces = drawn_pieces(tab)
+  pieces = unowned_pieces(tab)
   var addresses = Set.of([tab.address()])
   ways: List<List<Text>> = [["Album", "Scramble 65 × 47"], ["Garden", "Redraw", "Scramble it"]]
   for way in ways {
     for step in way { tab.click(step) }
     addresses.add(tab.address())
-    expect bare_ground(tab) == "841" and drawn_pieces(tab) == pieces
+    expect bare_ground(tab) == "841" and unowned_pieces(tab) == pieces
     tab.reload()
-    expect bare_ground(tab) == "841" and drawn_pieces(tab) == pieces
+    expect bare_ground(tab) == "841" and unowned_pieces(tab) == pieces
   }
 
   expect addresses.size == 3
@@ -53,21 +47,10 @@ test "a garden's mirror has the same puzzle, and the garden on its side has anot
   expect bare_ground(tab) == "732" and tab.is_visible("Take back the 18")
   expect tab.attribute(css(".placed"), "transform") == "translate(0.00 0.00)"
   tab.visit(on_its_side)
-  expect bare_ground(tab) == "1,056" and drawn_pieces(tab).is_empty()
+  expect bare_ground(tab) == "1,056" and unowned_pieces(tab).is_empty()
 }
 
 fn walls_of(plan: Plan) -> (Int, Int) { (survey(plan).width, survey(plan).height) }
-
-// Puts a piece down or takes it back, asks for help, or now and then scrambles.
-fn make_a_move(tab: BrowserTab, plan: Plan, edit rng: random.Rng) {
-  side = survey(plan).squares[rng.below(plan.plots.size)].side
-  match rng.below(8) {
-    0 => tab.click("Scramble")
-    1..=3 => press_place_one(tab, 1)
-    _ if tab.is_visible("Take back the {side}") => tab.press_in("Take back the {side}", "enter")
-    else => place_by_keys(tab, side)
-  }
-}
 
 test "a puzzle opens as it was left, in any arrangement with the same walls and any gardeners" {
   set_time_limit(120s)
@@ -80,9 +63,10 @@ test "a puzzle opens as it was left, in any arrangement with the same walls and 
   for _ in 0..12 {
     plan = ways[rng.below(ways.size)]
     tab.visit(address_of(plan))
-    expect drawn_pieces(tab) == (left.get(walls_of(plan)) else [])
-    make_a_move(tab, plan, edit rng)
-    left[walls_of(plan)] = drawn_pieces(tab)
+    expect unowned_pieces(tab) == (left.get(walls_of(plan)) else [])
+    side = survey(plan).squares[rng.below(plan.plots.size)].side
+    make_move(tab, any_move(edit rng, [(:scramble, 1), (:place_one, 3), (:toggle, 4)]), side)
+    left[walls_of(plan)] = unowned_pieces(tab)
   }
 }
 
@@ -90,7 +74,7 @@ test "tabs at two of its addresses see each other's moves, and can't undo them" 
   (tab, other) = (open_puzzle(), open_tab(mirror))
   press_place_one(tab, 2)
   press_place_one(other, 1)
-  expect bare_ground(tab) == "311" and drawn_pieces(tab) == drawn_pieces(other)
+  expect bare_ground(tab) == "311" and unowned_pieces(tab) == unowned_pieces(other)
   expect tab.is_disabled("Undo")
   press_place_one(other, 6)
   expect other.is_visible("Packed") and bare_ground(tab) == "1,056"

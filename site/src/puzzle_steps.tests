@@ -1,7 +1,7 @@
 // What the page tests share for playing a puzzle.
+import random
 import test_tabs { BrowserTab, css, open_tab }
-import ./rules/gardeners
-import ./rules/plan { Owner, Plan }
+import ./rules/plan { Plan }
 import ./rules/plan_code
 import ./rules/samples { nine_squares }
 
@@ -20,13 +20,18 @@ pub fn bare_ground(tab: BrowserTab) -> Text {
   tab.texts(css(".bare")).join("").replace("Bare ground: ", "")
 }
 
-pub fn bed_of(owner: Owner) -> Text { css(`.placed[data-owner="` + gardeners.name(owner) + `"]`) }
+// A piece as it's drawn in the garden.
+pub data Drawn { owner: Text, width: Text, place: Text }
 
-// Where each gardener's piece is drawn, if it's placed.
-pub fn placed_pieces(tab: BrowserTab) -> List<Text?> {
-  nine_squares().plots.map(plot => {
-    piece = bed_of(plot.owner)
-    if tab.count(piece) > 0 { tab.attribute(piece, "transform") } else { none }
+pub fn placed_pieces(tab: BrowserTab) -> List<Drawn> {
+  List.filled_by(tab.count(css(".placed")), i => {
+    // The walls are the picture's first child.
+    piece = ".placed:nth-child({i + 2})"
+    Drawn {
+      owner: tab.attribute(css(piece), "data-owner") else panic("it has no owner"),
+      width: tab.attribute(css("{piece} .crop"), "width") else panic("it has no width"),
+      place: tab.attribute(css(piece), "transform") else panic("it has no place"),
+    }
   })
 }
 
@@ -58,4 +63,34 @@ pub fn carry(tab: BrowserTab, target: Str, x: F64, y: F64) {
   tab.pointer_down()
   point_at(tab, x + 1.0, y + 1.0)
   point_at(tab, x, y)
+}
+
+// A piece that's toggled is taken back if it's placed, and placed if it isn't and there's room.
+pub type Move = toggle | place_one | scramble | undo | redo | reload | leave
+
+// Each move comes up in proportion to the number beside it.
+pub fn any_move(edit rng: random.Rng, odds: [(Move, Int)]) -> Move {
+  moves = odds.flat_map(((move, share)) => List.filled(share, move))
+  moves[rng.below(moves.size)]
+}
+
+// Only a toggle uses the side. It's done by the keys, which the simulated browser can follow.
+pub fn make_move(tab: BrowserTab, move: Move, side: Int) {
+  match move {
+    :toggle if tab.is_visible("Take back the {side}") =>
+      tab.press_in("Take back the {side}", "enter")
+    :toggle => {
+      place_by_keys(tab, side)
+      tab.press("escape")
+    }
+    :place_one => if not tab.is_visible("Packed") { tab.click("Place one") }
+    :scramble => tab.click("Scramble")
+    :undo => tab.press("ctrl+z")
+    :redo => tab.press("ctrl+shift+z")
+    :reload => tab.reload()
+    :leave => {
+      tab.click("Album")
+      tab.back()
+    }
+  }
 }

@@ -1,8 +1,8 @@
 import random
 import test_tabs { BrowserTab, css, open_tab }
 import ./puzzle_steps {
-  address_of, bare_ground, carry, nine_sides, open_puzzle, place_by_keys, placed_pieces,
-  press_place_one, progress, puzzle_address,
+  Drawn, Move, address_of, any_move, bare_ground, carry, make_move, nine_sides, open_puzzle,
+  place_by_keys, placed_pieces, press_place_one, progress, puzzle_address,
 }
 import ./rules/album { Classic }
 import ./rules/samples { largest }
@@ -66,7 +66,7 @@ test "a move in another tab makes a tab forget its steps, and an Undo is shared"
 }
 
 // The garden, and the order of the pieces in the tray.
-data Scene { garden: List<Text?>, tray: List<Text> }
+data Scene { garden: List<Drawn>, tray: List<Text> }
 
 fn scene(tab: BrowserTab) -> Scene {
   Scene { garden: placed_pieces(tab), tray: tab.texts(css(".piece")) }
@@ -75,40 +75,9 @@ fn scene(tab: BrowserTab) -> Scene {
 // What a tab should show after each Undo and each Redo, with the nearest last.
 data Steps { past: List<Scene> = [], future: List<Scene> = [] }
 
-type Act = toggle | help | scramble | undo | redo | reload | leave
-
-fn any_act(edit rng: random.Rng) -> Act {
-  match rng.below(22) {
-    0 => :reload
-    1 => :leave
-    2..=4 => :scramble
-    5..=8 => :toggle
-    9..=12 => :help
-    13..=18 => :undo
-    else => :redo
-  }
-}
-
-// It's all done by the keys, which the simulated browser can follow.
-fn perform(tab: BrowserTab, act: Act, side: Int) {
-  match act {
-    :toggle if tab.is_visible("Take back the {side}") =>
-      tab.press_in("Take back the {side}", "enter")
-    :toggle => {
-      place_by_keys(tab, side)
-      tab.press("escape")
-    }
-    :help => if tab.is_enabled("Place one") { tab.click("Place one") }
-    :scramble => tab.click("Scramble")
-    :undo => tab.press("ctrl+z")
-    :redo => tab.press("ctrl+shift+z")
-    :reload => tab.reload()
-    :leave => {
-      tab.click("Album")
-      tab.back()
-    }
-  }
-}
+const odds: List<(Move, Int)> = [
+  (:reload, 1), (:leave, 1), (:scramble, 3), (:toggle, 4), (:place_one, 4), (:undo, 6), (:redo, 3),
+]
 
 test "whatever changes the garden is one step, which only its own tab can undo, and exactly" {
   set_time_limit(120s)
@@ -121,26 +90,26 @@ test "whatever changes the garden is one step, which only its own tab can undo, 
   tabs[0].reload()
   for _ in 0..50 {
     if rng.below(10) == 0 { at = 1 - at }
-    (tab, other, act) = (tabs[at], tabs[1 - at], any_act(edit rng))
+    (tab, other, move) = (tabs[at], tabs[1 - at], any_move(edit rng, odds))
     before = scene(tab)
-    perform(tab, act, nine_sides[rng.below(9)])
+    make_move(tab, move, nine_sides[rng.below(9)])
     after = scene(tab)
-    is_move = after.garden != before.garden and act != :reload and act != :leave
+    is_change = after.garden != before.garden and move != :reload and move != :leave
     edit own = steps[at]
-    match act {
+    match move {
       :undo => {
         expect after == (own.past.pop() else before)
-        if is_move { own.future.push(before) }
+        if is_change { own.future.push(before) }
       }
       :redo => {
         expect after == (own.future.pop() else before)
-        if is_move { own.past.push(before) }
+        if is_change { own.past.push(before) }
       }
       :reload | :leave => own = Steps {}
-      else => if is_move { own = Steps { past: own.past + [before] } }
+      else => if is_change { own = Steps { past: own.past + [before] } }
     }
 
-    if is_move {
+    if is_change {
       steps[1 - at] = Steps {}
       expect placed_pieces(other) == if tab.is_visible("Packed") { empty } else { after.garden }
     }
@@ -164,13 +133,18 @@ test "a tab that slept through another's moves can't undo or redo over them" {
   copy_storage(tab, other, is_heard: true)
 
   // The last leaves the garden looking as the sleeper left it, but the 15 is now the other's move.
-  for act in each<List<Act>>([:help, :help], [:scramble], [:toggle, :help]) {
-    perform(other, act, 15)
+  for move in each<List<Move>>([:place_one, :place_one], [:scramble], [:toggle, :place_one]) {
+    make_move(other, move, 15)
   }
 
   copy_storage(other, tab, is_heard: false)
-  for act in each<List<Act>>([:undo], [:redo], [:scramble, :undo, :undo], [:help, :undo, :undo]) {
-    perform(tab, act, 15)
+  for move in each<List<Move>>(
+    [:undo],
+    [:redo],
+    [:scramble, :undo, :undo],
+    [:place_one, :undo, :undo],
+  ) {
+    make_move(tab, move, 15)
   }
 
   expect placed_pieces(tab) == placed_pieces(other) and tab.is_disabled("Undo")
