@@ -1,6 +1,6 @@
 import test_tabs { BrowserTab, css, open_tab, wait }
 import ./rules/album { Classic }
-import ./steps { first_cure }
+import ./steps { first_cure, garden_size }
 
 with test_tabs
 
@@ -24,6 +24,15 @@ test "an unknown address leads back to the garden" {
   tab = open_tab("/compost")
   tab.click("Go back to the garden.")
   expect tab.is_visible("Refused")
+}
+
+test "damaged saves don't stop the page" {
+  tab = open_tab("/")
+  tab.store(:local, "plan", `"A0011B0011"`)
+  tab.store(:session, "own plan", `"A0011B0011"`)
+  tab.store(:local, "album", `{"codes": ["weeds", "A0011B1021"]}`)
+  tab.reload()
+  expect garden_size(tab) == "101 × 94" and tab.texts(css(".tally")) == ["0"]
 }
 
 test "the shed can be repainted" {

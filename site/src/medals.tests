@@ -1,7 +1,8 @@
-import test_tabs { BrowserTab, css, open_blank_tab, open_tab }
+import test_tabs { BrowserTab, css, open_tab }
 import ./rules/commission { Commission }
 import ./steps {
-  album_count, flip, flip_count, four_flips, garden_size, outcome, results, stamp, two_flips,
+  album_count, flip, flip_count, four_flips, garden_size, open_sketch, outcome, own_gardens,
+  results, stamp, two_flips, won_rosettes,
 }
 
 with test_tabs
@@ -74,12 +75,10 @@ test "a commission leaves the Garden screen's sketch and its Undo alone" {
 }
 
 test "nothing that's done on the Garden screen meets a commission" {
-  tab = open_blank_tab()
-  tab.store(:local, "plan", `"A0031B3053C0114D1122E2134F1224G3344H4355I0445"`)
-  tab.visit("/")
+  tab = open_sketch(Commission.first.code)
   flip(tab, two_flips)
   tab.click("Album")
-  expect tab.texts(css(".own h3")) == ["61 × 69"] and results(tab).is_empty()
+  expect own_gardens(tab) == ["61 × 69"] and results(tab).is_empty()
   tab.click("Commission 1")
   expect (garden_size(tab), flip_count(tab)) == ("23 × 25", "0 flips")
 }
@@ -143,7 +142,7 @@ fn win_gold(tab: BrowserTab, commission: Commission) {
 fn is_master(tab: BrowserTab) -> Bool {
   tab.click("Album")
   expect tab.count(css(".rosettes li")) == 7
-  tab.texts(css(".won b")).has("Master planner")
+  won_rosettes(tab).has("Master planner")
 }
 
 test "the twelfth gold wins the seventh rosette" {

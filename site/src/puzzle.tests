@@ -8,7 +8,7 @@ import ./puzzle_steps {
 import ./rules/album { Classic }
 import ./rules/plan_code
 import ./rules/samples { largest, mothers_way, nine_squares, pinwheel }
-import ./steps { first_cure }
+import ./steps { first_cure, won_rosettes }
 
 with test_tabs
 
@@ -23,7 +23,7 @@ test "an approved plan is scrambled, packed, and marked so in the album" {
   expect tab.is_visible("Packed") and bare_ground(tab) == "0" and tab.is_disabled("Place one")
   tab.click("Album")
   expect tab.texts(css(".own .badge")) == ["Packed"] and tab.count(css(".classics .badge")) == 0
-  expect tab.texts(css(".won b")) == ["Peace at last", "Green fingers"]
+  expect won_rosettes(tab) == ["Peace at last", "Green fingers"]
 }
 
 test "a puzzle can be finished with the keys alone" {
@@ -234,7 +234,7 @@ test "the largest garden that's known can be packed" {
 test "help puts in the last piece of a packing that isn't the garden's own" {
   tab = open_tab("/pack/{Classic.brooks.code}")
   all_but_one = mothers_way().filter(square => square.side != 19)
-  tab.store(:local, "puzzle {Classic.brooks.code}", json.encode(all_but_one))
+  tab.store(:local, "pieces 112x75 3,5,9,11,14,19,20,24,31,33,36,39,42", json.encode(all_but_one))
   tab.reload()
   expect bare_ground(tab) == "361"
   tab.click("Place one")

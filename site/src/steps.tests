@@ -66,6 +66,11 @@ pub fn outcome(tab: BrowserTab) -> Text { tab.texts(css(".outcome p")).join(" ")
 
 pub fn album_count(tab: BrowserTab) -> Text { tab.texts(css(".tally")).join("") }
 
+// These read the album's screen.
+pub fn own_gardens(tab: BrowserTab) -> List<Text> { tab.texts(css(".own h3")) }
+
+pub fn won_rosettes(tab: BrowserTab) -> List<Text> { tab.texts(css(".won b")) }
+
 // Goes to the list of commissions, and reads the results that it has.
 pub fn results(tab: BrowserTab) -> List<Text> {
   tab.click("Commissions")

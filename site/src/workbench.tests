@@ -1,9 +1,24 @@
 import random
 import test_tabs { BrowserTab, css, open_tab }
 import ./puzzle_steps { puzzle_address }
-import ./steps { garden_size, sides }
+import ./steps { album_count, first_cure, garden_size, sides }
 
 with test_tabs
+
+test "the sketch outlasts a reload, as it was after the last undo" {
+  tab = open_tab("/")
+  for step in [first_cure, "Split down", "Undo"] { tab.click(step) }
+  tab.reload()
+  expect garden_size(tab) == "65 × 47"
+}
+
+test "a reload doesn't swap a tab's sketch for another's" {
+  (first, second) = (open_tab("/"), open_tab("/"))
+  for _ in 0..8 { first.click("Split down") }
+  second.click("Start afresh")
+  first.reload()
+  expect garden_size(first) == "509 × 334"
+}
 
 // Remove is left out, since it may be refused, and then nothing is saved.
 const buttons: List<Text> = ["Split down", "Split across", "Undo", "Redo", "Start afresh"]
@@ -104,10 +119,10 @@ test "whatever is done after Back or Forward comes to the same as after a reload
 
 test "waking a copy changes neither the album nor the sketch that a new tab starts from" {
   (older, newer, other) = (open_tab("/"), open_tab("/"), open_tab("/"))
-  for step in [steps.first_cure, "Album", "Remove 65 × 47"] { newer.click(step) }
+  for step in [first_cure, "Album", "Remove 65 × 47"] { newer.click(step) }
   other.click("Start afresh")
   wake(older, newer)
-  expect (garden_size(older), steps.album_count(older)) == ("65 × 47", "0")
+  expect (garden_size(older), album_count(older)) == ("65 × 47", "0")
   expect (garden_size(other), garden_size(open_tab("/"))) == ("1 × 1", "1 × 1")
 }
 

@@ -1,9 +1,10 @@
 import test_tabs { BrowserTab, css, open_tab, role }
-import ../steps { first_cure, first_cure_notice, garden_size, open_sketch, second_cure, stamp }
+import ../steps {
+  first_cure, first_cure_notice, garden_size, open_sketch, own_gardens, second_cure, stamp,
+  won_rosettes,
+}
 
 with test_tabs
-
-fn own_gardens(tab: BrowserTab) -> List<Text> { tab.texts(css(".own h3")) }
 
 fn with_two_gardens() -> BrowserTab {
   tab = open_tab("/")
@@ -25,7 +26,7 @@ test "approved plans go in, newest first, and outlast a reload" {
   tab = with_two_gardens()
   tab.reload()
   expect own_gardens(tab) == ["57 × 55", "65 × 47"]
-  expect tab.texts(css(".tally")) == ["2"] and tab.texts(css(".won b")) == ["Peace at last"]
+  expect tab.texts(css(".tally")) == ["2"] and won_rosettes(tab) == ["Peace at last"]
   expect tab.texts(css(`.own [data-owner="Hugo"] text`)) == ["30", "Hugo", "24", "Hugo"]
   expect tab.is_visible(role(:img, "Squares with sides of 23, 17, 25, 3, 22, 6, 11, 24, 5, 19"))
 }
@@ -114,33 +115,9 @@ test "a garden that's removed stays out until the sketch arrives at it again" {
   expect tab.texts(css(".tally")) == ["2"]
 }
 
-test "the sketch outlasts a reload, as it was after the last undo" {
-  tab = open_tab("/")
-  for step in [first_cure, "Split down", "Undo"] { tab.click(step) }
-  tab.reload()
-  expect garden_size(tab) == "65 × 47"
-}
-
-test "damaged saves don't stop the page" {
-  tab = open_tab("/")
-  tab.store(:local, "plan", `"A0011B0011"`)
-  tab.store(:session, "own plan", `"A0011B0011"`)
-  tab.store(:local, "album", `{"codes": ["weeds", "A0011B1021"]}`)
-  tab.reload()
-  expect garden_size(tab) == "101 × 94" and tab.texts(css(".tally")) == ["0"]
-}
-
 test "the page doesn't claim to have kept a plan that it couldn't save" {
   tab = open_tab("/")
   tab.set_storage_full(true)
   tab.click(first_cure)
   expect stamp(tab) == "Approved" and not tab.is_visible(first_cure_notice)
-}
-
-test "a reload doesn't swap a tab's sketch for another's" {
-  (first, second) = (open_tab("/"), open_tab("/"))
-  for _ in 0..8 { first.click("Split down") }
-  second.click("Start afresh")
-  first.reload()
-  expect garden_size(first) == "509 × 334"
 }

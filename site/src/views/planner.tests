@@ -1,26 +1,19 @@
 // Reads the whole screen back, for plans of every kind, and compares it with the proved survey.
-import test_tabs { BrowserTab, css, open_blank_tab, wait }
+import test_tabs { BrowserTab, css, wait }
 import ../rules/gardeners
 import ../rules/plan { Plan, max_plots }
 import ../rules/plan_code
 import ../rules/samples { approved, drawn, largest, stirred }
 import ../rules/square { Square }
 import ../rules/survey { Survey, survey }
-import ../steps { bed, garden_size, number, stamp }
+import ../steps { bed, garden_size, number, open_sketch, stamp }
 
 with test_tabs
 
-fn open_plan(plan: Plan) -> BrowserTab {
-  tab = open_blank_tab()
-  tab.store(:local, "plan", `"` + plan_code.write(plan) + `"`)
-  tab.visit("/")
+fn check_screen(plan: Plan) {
+  (tab, solved) = (open_sketch(plan_code.write(plan)), survey(plan))
   tab.set_frame_rate(4)
   wait(2s)
-  tab
-}
-
-fn check_screen(plan: Plan) {
-  (tab, solved) = (open_plan(plan), survey(plan))
   check_figures(tab, solved)
   check_verdict(tab, solved.squares)
   check_picture(tab, solved)
@@ -96,5 +89,5 @@ test "the screen shows an approved garden whose fences slid past each other" {
 // The page's numbers are JavaScript's, which the tests of the rules don't use.
 test "the largest garden that's known is exact in the page too" {
   check_screen(largest())
-  expect open_plan(largest()).texts(css(".total b")) == ["477,101,859,216"]
+  expect open_sketch(plan_code.write(largest())).texts(css(".total b")) == ["477,101,859,216"]
 }
