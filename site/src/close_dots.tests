@@ -1,12 +1,12 @@
 // Puts pieces down where their gold dots are too close together to point at.
 import json
 import test_tabs { BrowserTab, css, open_blank_tab, open_tab, role, wait }
-import ./puzzle_steps { bare_ground, progress }
+import ./puzzle_steps { bare_ground, placed_pieces, progress }
 import ./rules/nooks
 import ./rules/packing { Packing }
 import ./rules/perfect { Perfect }
 import ./rules/plan_code
-import ./rules/samples { approved, largest }
+import ./rules/samples { approved, largest, nine_garden }
 import ./rules/square { Square }
 
 with test_tabs
@@ -97,6 +97,33 @@ test "a finger or a mouse can choose between dots a tenth of a pixel apart, in o
     player.press("Undo")
     expect player.place_of(810) is none and bare_ground(player.tab) == before
   }
+}
+
+// Its dots for (24, 15) and (25, 15) are about 16 pixels apart.
+fn pressed_the_dot_for_the_8(pointer: Pointer) -> BrowserTab {
+  player = start(nine_garden().code(), pointer, 4)
+  player.tab.resize(1280, 900)
+  player.press("Pick up the 8")
+  player.press_dot(8, 25, 15)
+  player.tab
+}
+
+test "a mouse can tell apart dots that are 16 pixels from each other" {
+  tab = pressed_the_dot_for_the_8(:mouse)
+  expect not tab.is_visible(role(:menu)) and bare_ground(tab) == "147"
+  expect placed_pieces(tab).any(piece => piece.place == "translate(378.79 227.27)")
+}
+
+test "a finger is asked about them, and a tap elsewhere leaves the piece in the hand" {
+  tab = pressed_the_dot_for_the_8(:finger)
+  expect tab.texts(role(:menuitem)) == [choice(24, 15), choice(25, 15)]
+
+  // An open menu lays a clear backdrop over the whole window.
+  title = tab.bounding_box(css("h1"))
+  tab.finger_down(css(".floating-backdrop"), title.x + 10.0, title.y + 10.0)
+  tab.finger_up()
+  expect not tab.is_visible(role(:menu)) and bare_ground(tab) == "211"
+  expect tab.attribute("Pick up the 8", "aria-pressed") == "true"
 }
 
 const crowded = "A0419B0154C0081D5267E7389F2546G4557H1638I3647J3778K6283L1426M1879N2455O5182P6377"

@@ -1,6 +1,8 @@
 import test_tabs { BrowserTab, css, open_tab }
 import ./rules/commission { Commission }
-import ./steps { album_count, flip, flip_count, garden_size, outcome, results, stamp, two_flips }
+import ./steps {
+  album_count, choose, flip, flip_count, garden_size, outcome, results, stamp, two_flips,
+}
 
 with test_tabs
 
@@ -41,6 +43,19 @@ test "either answer is help, which neither Undo nor a reload takes away" {
   tab.press("ctrl+z")
   flip(tab, two_flips)
   expect results(tab) == ["Silver in 2 flips"]
+}
+
+test "picking a plot leaves the hint, and a reload forgets both but not the help" {
+  (tab, chosen) = (open_tab("/commissions/1"), css(`.rough[aria-pressed="true"] span`))
+  tab.click("Hint")
+  choose(tab, "Edith")
+  expect tab.texts(chosen) == ["Edith"] and tab.count(gold_post) == 1
+  expect flip_count(tab) == "0 flips"
+  tab.reload()
+  expect tab.count(chosen) == 0 and tab.count(gold_post) == 0
+  expect tab.is_visible("This attempt has had help. Restart to try for gold.")
+  tab.click("Restart")
+  expect tab.is_visible("Click a round post to flip its junction. A hint rules out gold.")
 }
 
 test "while the wish is met, Hint is disabled and its key is no help" {

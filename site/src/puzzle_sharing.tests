@@ -7,9 +7,9 @@ import ./puzzle_steps {
 }
 import ./rules/album { Classic }
 import ./rules/plan { Plan }
-import ./rules/samples { nine_squares, turned, two_ways }
+import ./rules/samples { nine_garden, nine_squares, turned, two_ways }
 import ./rules/survey { survey }
-import ./steps { first_cure, second_cure }
+import ./steps { first_cure, second_cure, won_rosettes }
 
 with test_tabs
 
@@ -80,6 +80,34 @@ test "tabs at two of its addresses see each other's moves, and can't undo them" 
   expect other.is_visible("Packed") and bare_ground(tab) == "1,056"
 }
 
+// The album has the 33 × 32, whose puzzle is half done, and the 32 × 33 has been finished.
+fn with_packed_on_its_side() -> BrowserTab {
+  tab = open_blank_tab()
+  tab.store(:local, "album", `{"codes": ["` + nine_garden().code() + `"]}`)
+  tab.visit(puzzle_address())
+  press_place_one(tab, 2)
+  tab.visit(on_its_side)
+  press_place_one(tab, 9)
+  tab.click("Album")
+  tab
+}
+
+test "packing a garden on its side marks it as packed, and leaves its own puzzle half done" {
+  tab = with_packed_on_its_side()
+  expect tab.texts(css(".own :is(h3, .badge)")) == ["33 × 32", "Packed"]
+  tab.click("Scramble 33 × 32")
+  expect bare_ground(tab) == "507"
+}
+
+test "a packed garden that's removed leaves only that rosette, and is put back as packed" {
+  tab = with_packed_on_its_side()
+  tab.click("Remove 33 × 32")
+  expect won_rosettes(tab) == ["Green fingers"]
+  tab.click("Put it back")
+  expect tab.texts(css(".own :is(h3, .badge)")) == ["33 × 32", "Packed"]
+  expect won_rosettes(tab) == ["Peace at last", "Small holding", "Green fingers"]
+}
+
 // These are as the page used to save them, under a plan's code.
 const old_two = `[{"owner":0,"x":0,"y":0,"side":18},{"owner":1,"x":18,"y":0,"side":15}]`
 const old_one = `[{"owner":5,"x":29,"y":28,"side":4}]`
@@ -102,6 +130,16 @@ test "a puzzle that was saved under its address opens by every way into it" {
   tab = open_with_old_saves([(puzzle_address(), old_two), (mirror, each("[]", "weeds"))])
   addresses = [mirror, puzzle_address(), address_of(turned(nine_squares(), 2)), on_its_side]
   expect addresses.map(address => bare_ground_at(tab, address)) == ["507", "507", "507", "1,056"]
+}
+
+test "an address that had no save of its own shows the old one with the most pieces" {
+  saves: List<(Text, Text)> = [(puzzle_address(), old_two), (mirror, old_one)]
+  tab = open_with_old_saves(if each(false, true) { saves.reversed() } else { saves })
+  expect bare_ground_at(tab, "/pack/A0325B2455C2244D4154E0013F1223G1032H3142I3051") == "507"
+  places: List<Text> = ["translate(0.00 0.00)", "translate(272.73 0.00)"]
+  expect placed_pieces(tab).map(piece => piece.place) == places
+  expect tab.texts(css(".placed text:not(.name)")) == ["18", "15"]
+  expect bare_ground_at(tab, mirror) == "1,040"
 }
 
 test "two that were saved so each open at their own address, until either is played" {

@@ -1,5 +1,5 @@
 import test_tabs { BrowserTab, becomes_true, css, open_tab, wait }
-import ./steps { first_cure, garden_size, stamp }
+import ./steps { album_count, flip, garden_size, stamp, two_flips }
 
 with test_tabs
 
@@ -55,6 +55,15 @@ test "a hint goes when the player takes another way, or puts it away" {
   expect tab.count(css(".advised")) == 1
   tab.click("Hint")
   expect tab.count(css(".advised")) == 0
+}
+
+test "it goes when another tab adds a garden to the album" {
+  tab = open_tab("/")
+  ask_for_hint(tab)
+  expect tab.count(css(".advised")) == 1
+  flip(open_tab("/commissions/1"), two_flips)
+  expect album_count(tab) == "1" and tab.count(css(".advised")) == 0
+  expect garden_size(tab) == "101 × 94"
 }
 
 test "an edit during the search doesn't get the old plan's hint" {

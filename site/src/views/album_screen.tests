@@ -68,6 +68,17 @@ test "it's put back even if the sketch has since filed the same squares another 
   expect tab.attribute("Scramble 65 × 32", "href") == "/pack/{removed}"
 }
 
+test "one that the sketch has since filed again is put back, and is there once" {
+  tab = open_tab("/")
+  for step in [first_cure, "Album", "Remove 65 × 47", "Garden", "Undo", "Redo", "Put it back"] {
+    tab.click(step)
+  }
+
+  expect tab.is_visible("Put 65\u{a0}×\u{a0}47 back in the album.")
+  tab.click("Album")
+  expect own_gardens(tab) == ["65 × 47"]
+}
+
 test "a classic opens in the sketch, without becoming the player's or losing their work" {
   tab = open_tab("/album")
   tab.click("Sketch from 112 × 112")
