@@ -5,6 +5,7 @@ import ./puzzle_steps { bare_ground, placed_pieces, progress }
 import ./rules/nooks
 import ./rules/packing { Packing }
 import ./rules/perfect { Perfect }
+import ./rules/place_one { place_one }
 import ./rules/plan_code
 import ./rules/samples { approved, largest, nine_garden }
 import ./rules/square { Square }
@@ -133,7 +134,7 @@ test "every dot takes the piece that's meant for it, and one that's well apart i
   (code, placed) = each((crowded, 13), (plan_code.write(largest()), 21), (approved(3).code(), 8))
   player = start(code, each(Pointer.finger, Pointer.mouse), placed)
   var packing = Packing(player.garden)
-  for _ in 0..placed { nooks.place_one(edit packing, player.garden.solved) }
+  for _ in 0..placed { place_one(edit packing, player.garden.solved) }
 
   // The smallest piece is always loose, and has the most dots.
   piece = packing.pieces.min_by(it => it.square.side) else panic("there are pieces")

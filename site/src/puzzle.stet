@@ -7,6 +7,7 @@ import ./old_puzzles
 import ./rules/nooks
 import ./rules/packing { Packing }
 import ./rules/perfect { Perfect }
+import ./rules/place_one
 import ./rules/resuming { puzzle_name, resumed }
 import ./rules/square { Square }
 import ./shelf
@@ -73,7 +74,7 @@ pub helper puzzle(garden: Perfect) {
   pub fn put_down() {
     before = latest()
     if @held is none { return }
-    if @aim is some(nook) and nooks.put_down(edit @packing, nook) {
+    if @aim is some(nook) and @packing.place_square(nook) {
       end_step(before)
     } else {
       toasts.show(
@@ -97,7 +98,7 @@ pub helper puzzle(garden: Perfect) {
 
   pub fn place_one() {
     before = latest()
-    nooks.place_one(edit @packing, garden.solved)
+    place_one.place_one(edit @packing, garden.solved)
     end_step(before)
   }
 

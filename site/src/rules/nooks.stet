@@ -1,9 +1,6 @@
-// Helps a player to put pieces down. All of it goes through `Packing.place`, which has the rules.
-import ./arrangement { reflections }
-import ./filling
-import ./packing { Packing, Piece }
+// Finds the places where a held piece can go, which the page marks with gold dots.
+import ./packing { Packing }
 import ./square { Square }
-import ./survey { Survey }
 
 // The places where a piece sits snugly in a corner, in reading order. Any packing can be built from
 // these alone, by working from the top left.
@@ -27,50 +24,6 @@ pub fn nook_near(packing: Packing, nooks: [Square], x: F64, y: F64) -> Square? {
 // The nooks that are no further than `spread` from this one, which is among them.
 pub fn close_to(nooks: [Square], nook: Square, spread: F64) -> List<Square> {
   nooks.filter(other => F64(other.x - nook.x).hypot(F64(other.y - nook.y)) <= spread)
-}
-
-// Places a piece on the way to finishing, and takes back any that are in its way. It works toward
-// whichever reflection of the answer the player is nearest to, largest piece first, unless they've
-// begun another answer.
-pub fn place_one(edit packing: Packing, answer: Survey) {
-  if packing.is_finished() { return }
-  placed = packing.placed()
-  answers = reflections(answer, may_swap_walls: answer.width == answer.height)
-  goal = answers.max_by(squares => squares.count(square => placed.has(square)))
-    else panic("the answer is one of them")
-  largest = goal.filter(square => not placed.has(square)).max_by(square => square.side)
-    else panic("a piece is loose")
-  is_on_course = placed.all(square => goal.has(square))
-  next = if is_on_course { largest } else { filling.next_piece(packing) else largest }
-  for i, piece in copy packing.pieces {
-    if not piece.square.is_clear_of(next) { packing.take_back(i) }
-  }
-
-  if not put_down(edit packing, next) { panic("the way was just cleared") }
-}
-
-// Places the square's owner's piece where the square is. Returns false if it can't.
-pub fn put_down(edit packing: Packing, square: Square) -> Bool {
-  // No other gardener's piece moves, and no piece changes its size.
-  claim (packing.width, packing.height, packing.pieces.size)
-    == old (packing.width, packing.height, packing.pieces.size)
-  claim every i, piece in old packing.pieces {
-    packing.pieces[i]
-      == if result and piece.square.owner == square.owner {
-        Piece { square: Square { ..square, side: piece.square.side }, is_placed: true }
-      } else {
-        piece
-      }
-  }
-
-  // The owner's piece goes down whenever there's room for it.
-  claim result == any i, piece in old packing.pieces {
-    piece.square.owner == square.owner
-      and (old packing).has_room(i, Square { ..square, side: piece.square.side })
-  }
-
-  index = packing.pieces.find_where(piece => piece.square.owner == square.owner) else return false
-  packing.place(index, square.x, square.y)
 }
 
 // Along one wall, the positions at which a piece would touch an end or another piece.

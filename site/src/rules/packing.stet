@@ -58,6 +58,29 @@ pub fn Packing.place(edit self, index: Int, x: Int, y: Int) -> Bool {
   true
 }
 
+// Places the square's owner's piece where the square is. Returns false if it can't.
+pub fn Packing.place_square(edit self, square: Square) -> Bool {
+  // No other gardener's piece moves, and no piece changes its size.
+  claim (@width, @height, @pieces.size) == old (@width, @height, @pieces.size)
+  claim every i, piece in old @pieces {
+    @pieces[i]
+      == if result and piece.square.owner == square.owner {
+        Piece { square: Square { ..square, side: piece.square.side }, is_placed: true }
+      } else {
+        piece
+      }
+  }
+
+  // The owner's piece goes down whenever there's room for it.
+  claim result == any i, piece in old @pieces {
+    piece.square.owner == square.owner
+      and (old self).has_room(i, Square { ..square, side: piece.square.side })
+  }
+
+  index = @pieces.find_where(piece => piece.square.owner == square.owner) else return false
+  @place(index, square.x, square.y)
+}
+
 pub fn Packing.take_back(edit self, index: Int) {
   require 0 <= index < @pieces.size
   claim (@width, @height) == old (@width, @height)

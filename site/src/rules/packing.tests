@@ -33,3 +33,10 @@ test "the puzzle is finished by its last piece, even in a mirror" {
 
   expect packing.is_finished()
 }
+
+test "a square that's put down only says whose piece goes where" {
+  var packing = empty_packing()
+  expect not packing.place_square(Square { owner: 20, x: 0, y: 0, side: 1 })
+  expect packing.place_square(Square { owner: 1, x: 2, y: 3, side: 1 })
+  expect packing.placed() == [Square { owner: 1, x: 2, y: 3, side: 15 }]
+}

@@ -1,5 +1,4 @@
 // Proves that every puzzle can be finished, by playing it. The page never calls this.
-import ./nooks { put_down }
 import ./packing { Packing, Piece }
 import ./perfect { Perfect }
 import ./tiling
@@ -20,7 +19,7 @@ pub fn is_solvable(garden: Perfect) -> Bool {
       tiling.tiles_are_clear(squares, packing.width, packing.height, i, done)
     }
 
-    if not put_down(edit packing, square) { return false }
+    if not packing.place_square(square) { return false }
   }
 
   packing.is_finished()
