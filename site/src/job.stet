@@ -8,6 +8,9 @@ import ./rules/perfect { Perfect }
 import ./rules/survey { survey }
 import ./shelf
 
+// Everything that can change an attempt.
+pub type Act = flip(Junction) | hint | restart | undo | redo
+
 pub helper job(commission: Commission) {
   live saved = storage.slot(
     "attempt {commission.number()}",
@@ -28,44 +31,41 @@ pub helper job(commission: Commission) {
   // An attempt is saved at once but its result a moment later, so a reload can come between them.
   task record_again { medals.record(@attempt) }
 
-  pub fn flip(junction: Junction) {
+  // Back and Forward can wake a copy of the page whose tab has since played on in another. It may
+  // not have been told, so it looks before it acts, and `catch_up` runs if it was behind.
+  pub fn perform(act: Act) {
     @saved.read_again()
-    if @attempt.flip(junction) { arrive() }
+    match act {
+      :flip(junction) => if @attempt.flip(junction) { arrive() }
+      :hint => give_hint()
+      :restart => restart()
+      :undo => if @attempt.undo() { arrive() }
+      :redo => if @attempt.redo() { arrive() }
+    }
   }
 
-  pub fn go_back() {
-    @saved.read_again()
-    if @attempt.undo() { arrive() }
-  }
-
-  pub fn go_forward() {
-    @saved.read_again()
-    if @attempt.redo() { arrive() }
-  }
-
-  pub fn ask_for_hint() {
-    @saved.read_again()
-    if @award is not none { return }
-    @hint = @attempt.take_hint()
-    @saved.set(@attempt.saved())
-  }
-
-  pub fn restart() {
-    @attempt = Attempt(commission)
-    arrive()
-  }
-
-  // Back can return to an older copy of the page, after this tab has played on in a newer one. It
-  // isn't told, so each step begins by looking.
   fn catch_up() {
     @hint = none
     @attempt = Attempt.resumed(commission, @saved.value)
   }
 
+  fn give_hint() {
+    if @award is not none { return }
+    @hint = @attempt.take_hint()
+    save()
+  }
+
+  fn restart() {
+    @attempt = Attempt(commission)
+    arrive()
+  }
+
   fn arrive() {
     @hint = none
-    @saved.set(@attempt.saved())
+    save()
     medals.record(@attempt)
     if @approved is some(garden) { shelf.file(garden) }
   }
+
+  fn save() { @saved.set(@attempt.saved()) }
 }

@@ -42,18 +42,33 @@ task keep_own_plan {
   @own_code.set(plan_code.write(@plan))
 }
 
-pub fn flip(junction: Junction) {
-  @own_code.read_again()
-
-  // A second click can arrive before the first one has been drawn.
-  if @junctions.has(junction) { change_to(edits.flip(@plan, junction)) }
-}
-
 pub fn choose(owner: Owner) { @last_chosen = owner }
 
-pub fn split(run: Run) {
-  @own_code.read_again()
+// Everything that can change the sketch.
+pub type Act = flip(Junction) | split(Run) | remove | redraw | start_from(Plan) | undo | redo
 
+// Back and Forward can wake a copy of the page whose tab has since sketched on in another. It may
+// not have been told, so it looks before it acts, and `catch_up` runs if it was behind.
+pub fn perform(act: Act) {
+  @own_code.read_again()
+  match act {
+    // A second click can arrive before the first one has been drawn.
+    :flip(junction) => if @junctions.has(junction) { change_to(edits.flip(@plan, junction)) }
+    :split(run) => split(run)
+    :remove => remove()
+    :redraw => if redraw(@solved) is some(next) { change_to(next) }
+    :start_from(next) => change_to(next)
+    :undo => if @history.undo(edit @plan) { save() }
+    :redo => if @history.redo(edit @plan) { save() }
+  }
+}
+
+fn catch_up() {
+  @history.clear()
+  @plan = saved_plan()
+}
+
+fn split(run: Run) {
   // The newcomer may be a gardener who was chosen and removed, and mustn't take the choice back.
   @last_chosen = @chosen
   match edits.split(@plan, @chosen, run) {
@@ -62,8 +77,7 @@ pub fn split(run: Run) {
   }
 }
 
-pub fn remove() {
-  @own_code.read_again()
+fn remove() {
   match edits.remove(@plan, @chosen) {
     some(next) => change_to(next)
     none if @plan.plots.size == 1 => toasts.show("The last plot has to stay.")
@@ -71,32 +85,9 @@ pub fn remove() {
   }
 }
 
-pub fn match_garden() {
-  @own_code.read_again()
-  if redraw(@solved) is some(next) { change_to(next) }
-}
-
-pub fn go_back() {
-  @own_code.read_again()
-  if @history.undo(edit @plan) { save() }
-}
-
-pub fn go_forward() {
-  @own_code.read_again()
-  if @history.redo(edit @plan) { save() }
-}
-
-pub fn change_to(next: Plan) {
-  @own_code.read_again()
+fn change_to(next: Plan) {
   @history.change(edit @plan, (edit current) => current = next)
   save()
-}
-
-// Back and Forward can wake a copy of the page whose tab has since sketched on in another. It may
-// not have been told, so each step begins by looking.
-fn catch_up() {
-  @history.clear()
-  @plan = saved_plan()
 }
 
 fn saved_plan() -> Plan {

@@ -1,7 +1,7 @@
 import random
 import test_tabs { BrowserTab, css, open_tab }
 import ./puzzle_steps { puzzle_address }
-import ./steps { album_count, first_cure, garden_size, sides }
+import ./steps { album_count, first_cure, flip, garden_size, sides }
 
 with test_tabs
 
@@ -65,7 +65,7 @@ test "Back and Forward show the tab's latest sketch, and a flip goes on from tha
   for _ in 0..8 { newer.click("Split down") }
   wake(older, newer)
   expect (garden_size(older), older.count(css(".rough"))) == ("509 × 334", 18)
-  steps.flip(older, ["left of Ada and Hugo"])
+  flip(older, ["left of Ada and Hugo"])
   expect garden_size(older) == "381 × 152"
   wake(newer, older)
   expect garden_size(newer) == "381 × 152" and newer.is_disabled("Undo")
@@ -95,7 +95,7 @@ test "whatever is done after Back or Forward comes to the same as after a reload
   (older, newer) = (open_tab("/"), open_tab("/"))
 
   // The older copy has a Redraw on offer, and steps of its own to undo and redo.
-  steps.flip(older, ["left of Ada and Hugo"])
+  flip(older, ["left of Ada and Hugo"])
   for step in ["Split down", "Undo"] { older.click(step) }
   wake(newer, older)
   newer.reload()

@@ -72,7 +72,7 @@ view Card(garden: Perfect, story: Str?) {
         class="ghost"
         aria-label="Sketch from {size}"
         on.click={
-          workbench.change_to(garden.solved.plan)
+          workbench.perform(:start_from(garden.solved.plan))
           router.push("/")
         }
       >

@@ -1,7 +1,6 @@
 // The screen on which a commission is played.
-import browser
 import widgets/shortcuts { Command }
-import ../job { job }
+import ../job { Act, job }
 import ../rules/commission { Commission }
 import ../rules/minutes
 import ../rules/plan { Owner }
@@ -15,9 +14,7 @@ import ./sketch { Sketch }
 import ./tools { Advice }
 import ./undoing { UndoButtons, redo_keys, undo_keys }
 
-type Tool = hint | undo | redo
-
-const commands: List<Command<Tool>> = [
+const commands: List<Command<Act>> = [
   Command { id: :hint, label: "Hint", keys: "h" },
   Command { id: :undo, label: "Undo", keys: undo_keys },
   Command { id: :redo, label: "Redo", keys: redo_keys },
@@ -41,18 +38,9 @@ view Job(commission: Commission) {
   // Choosing a plot only helps to find it in the sketch.
   var chosen: Owner? = none
 
-  fn press(event: KeyboardEvent) {
-    match command_for(event, commands) {
-      some(:hint) => @game.ask_for_hint()
-      some(:undo) => @game.go_back()
-      some(:redo) => @game.go_forward()
-      none => {}
-    }
-  }
-
   <div class="screen" tabindex="-1">
     <title>"Commission {commission.number()} · Every Plot a Square"</title>
-    <Keys on.press={press(value)}/>
+    <Keys on.press={if command_for(value, commands) is some(act) { @game.perform(act) }}/>
     <div class="brief">
       <p class="lede">
         "Commission {commission.number()}: "
@@ -71,10 +59,10 @@ view Job(commission: Commission) {
             <UndoButtons
               can_undo={@game.attempt.can_undo()}
               can_redo={@game.attempt.can_redo()}
-              on.undo={@game.go_back()}
-              on.redo={@game.go_forward()}
+              on.undo={@game.perform(:undo)}
+              on.redo={@game.perform(:redo)}
             />
-            <button class="ghost" on.click={@game.restart()}>"Restart"</button>
+            <button class="ghost" on.click={@game.perform(:restart)}>"Restart"</button>
           </div>
         </header>
         <Coach game={@game}/>
@@ -84,7 +72,7 @@ view Job(commission: Commission) {
           advised={if @game.hint is some(:flip(junction)) { junction } else { none }}
           named={commission.wish.named()}
           on.choose={@chosen = value}
-          on.flip={@game.flip(value)}
+          on.flip={@game.perform(:flip(value))}
         />
         <Gist solved={@game.solved}/>
         <Outcome game={@game}/>
@@ -108,7 +96,7 @@ view Coach(game: job) {
   <Advice
     is_advising={game.hint is not none}
     disabled={game.award is not none}
-    on.click={game.ask_for_hint()}
+    on.click={game.perform(:hint)}
   >
     match game.hint {
       some(:flip(_)) => "Flip the gold post, and par can still be made."

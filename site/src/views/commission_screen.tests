@@ -125,6 +125,15 @@ test "an older copy of the page takes up the attempt where its tab has got to" {
   expect standing(tab) == ("Approved", "61 × 69", "2 flips")
 }
 
+test "its Restart also replaces the attempt that its tab has got to" {
+  tab = open_tab("/commissions/1")
+  tab.click("Restart")
+  tab.store(:session, "attempt 1", `{"posts": ["21", "34"], "flips": 1, "has_help": true}`)
+  tab.click("Restart")
+  tab.reload()
+  expect standing(tab) == ("Refused", "23 × 25", "0 flips") and tab.is_disabled("Redo")
+}
+
 test "a garbled attempt starts over" {
   tab = open_tab("/commissions/1")
   flip(tab, two_flips)

@@ -12,7 +12,7 @@ import ./tools { Coach, PlanTools, PlotTools }
 
 pub view Planner() at "/" in Frame {
   fn redraw() {
-    workbench.match_garden()
+    workbench.perform(:redraw)
     Window.focus(sketch_id)
   }
 
@@ -32,7 +32,7 @@ pub view Planner() at "/" in Frame {
           chosen={workbench.chosen}
           advised={if surveyor.advice is some(:flip(junction, _)) { junction } else { none }}
           on.choose={workbench.choose(value)}
-          on.flip={workbench.flip(value)}
+          on.flip={workbench.perform(:flip(value))}
         />
         <Gist solved={workbench.solved}/>
         <PlotTools/>

@@ -20,12 +20,12 @@ pub const commands: List<Command<Tool>> = [
 
 pub fn use(tool: Tool) {
   match tool {
-    :split_down => workbench.split(:upright)
-    :split_across => workbench.split(:level)
-    :remove => workbench.remove()
+    :split_down => workbench.perform(:split(:upright))
+    :split_across => workbench.perform(:split(:level))
+    :remove => workbench.perform(:remove)
     :hint => surveyor.toggle()
-    :undo => workbench.go_back()
-    :redo => workbench.go_forward()
+    :undo => workbench.perform(:undo)
+    :redo => workbench.perform(:redo)
   }
 }
 
@@ -70,6 +70,8 @@ pub view PlanTools() {
       on.undo={use(:undo)}
       on.redo={use(:redo)}
     />
-    <button class="ghost" on.click={workbench.change_to(Plan.undivided())}>"Start afresh"</button>
+    <button class="ghost" on.click={workbench.perform(:start_from(Plan.undivided()))}>
+      "Start afresh"
+    </button>
   </div>
 }
