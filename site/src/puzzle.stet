@@ -1,167 +1,82 @@
-// A packing puzzle that's being played, and the piece that's in the player's hand.
+// A packing puzzle that's being played, with its Undo and Redo.
 import random
-import storage
 import extra/undo
 import widgets/toasts
-import ./old_puzzles
-import ./rules/nooks
+import ./holding { holding }
+import ./puzzle_save { puzzle_save }
 import ./rules/packing { Packing }
 import ./rules/perfect { Perfect }
-import ./rules/place_one
-import ./rules/resuming { puzzle_name, resumed }
-import ./rules/square { Square }
-import ./shelf
+import ./rules/place_one { place_one }
 
 // Where every piece is, in the garden or in the tray.
 pub data Position { packing: Packing, tray_order: List<Int> }
 
+// Everything that can change a puzzle. A piece is put down where the hand aims it.
+pub type Act = put_down | take_back(index: Int) | place_one | scramble | undo | redo
+
 pub helper puzzle(garden: Perfect) {
-  live saved =
-    storage.slot("pieces {puzzle_name(garden)}", List<Square>(), on.outside_change: catch_up())
+  live saved = puzzle_save(garden, on.other_move: @history.clear(), on.other_pieces: catch_up())
 
-  // Every tab's moves are counted, since those that a tab sleeps through may leave the same pieces.
-  live moves = storage.slot(
-    "moves {puzzle_name(garden)}",
-    u32(0),
-    shows_notice: false,
-    on.outside_change: @history.clear(),
-  )
-
-  pub var packing = saved_packing()
+  pub var packing = @saved.packing()
   pub var tray_order = scrambled(garden.plots())
   pub var history = undo.History<Position>.new(max_steps: Size.max_items())
+  pub live hand = holding(@packing)
 
-  // A piece that's held stays where it was until it's put down, so letting go changes nothing.
-  pub var held: Int? = none
-  pub var aim: Square? = none
-
-  // The nooks that the player is being asked to choose from, if any.
-  pub var choices: List<Square> = []
-
-  pub live open_nooks: List<Square> = if @held is some(index) {
-    nooks.nooks(@packing, index)
-  } else {
-    []
-  }
-
-  pub fn hold(index: Int) {
-    @held = index
-    aim_away()
-  }
-
-  pub fn let_go() {
-    @held = none
-    aim_away()
-  }
-
-  // The point is in the garden's own units.
-  pub fn aim_at(x: F64, y: F64) { @aim = nooks.nook_near(@packing, @open_nooks, x, y) }
-
-  pub fn aim_for(nook: Square) { @aim = nook }
-
-  pub fn aim_away() {
-    @aim = none
-    @choices = []
-  }
-
-  // Moves the aim to the next nook if `step` is 1, or to the one before if it's -1.
-  pub fn step_aim(step: Int) {
-    if @open_nooks.is_empty() { return }
-    at = @open_nooks.find_where(nook => nook == @aim) else (if step > 0 { -1 } else { 0 })
-    @aim = @open_nooks[(at + step).floor_mod(@open_nooks.size)]
-  }
-
-  pub fn put_down() {
-    before = latest()
-    if @held is none { return }
-    if @aim is some(nook) and @packing.place_square(nook) {
-      end_step(before)
-    } else {
-      toasts.show(
-        "A plot has to fit snugly in a corner, and there’s none for it there.",
-        duration: 3s,
-      )
+  // A tab that was asleep may not have been told of another's moves, which it mustn't save over or
+  // undo. So it looks before it acts, and `catch_up` runs if it was behind.
+  pub fn perform(act: Act) {
+    @saved.read_again()
+    var position = Position { packing: @packing, tray_order: @tray_order }
+    match act {
+      :put_down => if put_down() { end_step(position) }
+      :take_back(index) => {
+        @packing.take_back(index)
+        end_step(position)
+      }
+      :place_one => {
+        place_one(edit @packing, garden.solved)
+        end_step(position)
+      }
+      :scramble => {
+        @packing = Packing(garden)
+        @tray_order = scrambled(garden.plots())
+        end_step(position)
+      }
+      :undo => if @history.undo(edit position) { go_to(position) }
+      :redo => if @history.redo(edit position) { go_to(position) }
     }
   }
 
-  // A pointer can't tell apart nooks that are within `spread` of each other, so it's asked which.
-  pub fn put_down_or_ask(spread: F64) {
-    close = if @aim is some(nook) { nooks.close_to(@open_nooks, nook, spread) } else { [] }
-    if close.size > 1 { @choices = close } else { put_down() }
-  }
-
-  pub fn take_back(index: Int) {
-    before = latest()
-    @packing.take_back(index)
-    end_step(before)
-  }
-
-  pub fn place_one() {
-    before = latest()
-    place_one.place_one(edit @packing, garden.solved)
-    end_step(before)
-  }
-
-  pub fn scramble() {
-    before = latest()
-    @packing = Packing(garden)
-    @tray_order = scrambled(garden.plots())
-    end_step(before)
-  }
-
-  pub fn go_back() {
-    var position = latest()
-    if @history.undo(edit position) { go_to(position) }
-  }
-
-  pub fn go_forward() {
-    var position = latest()
-    if @history.redo(edit position) { go_to(position) }
-  }
-
-  // A tab that was asleep isn't told of another's moves, so each move begins by looking for them.
-  fn latest() -> Position {
-    @saved.read_again()
-    @moves.read_again()
-    Position { packing: @packing, tray_order: @tray_order }
-  }
-
-  // Another tab has made a move, which this one mustn't save over or undo.
   fn catch_up() {
-    let_go()
+    @hand.let_go()
     @history.clear()
-    @packing = saved_packing()
+    @packing = @saved.packing()
   }
 
-  fn saved_packing() -> Packing {
-    resumed(garden, @saved.found else old_puzzles.pieces(garden))
+  // Returns false if nothing went down.
+  fn put_down() -> Bool {
+    if @hand.held is none { return false }
+    if @hand.aim is some(nook) and @packing.place_square(nook) { return true }
+    toasts.show(
+      "A plot has to fit snugly in a corner, and there’s none for it there.",
+      duration: 3s,
+    )
+    false
   }
 
   // Whatever leaves the garden as it was is no step.
   fn end_step(take before: Position) {
-    let_go()
+    @hand.let_go()
     if @packing.placed() == before.packing.placed() { return }
     @history.record(before)
-    save()
+    @saved.set(@packing)
   }
 
   fn go_to(position: Position) {
-    let_go()
+    @hand.let_go()
     @packing = position.packing
     @tray_order = position.tray_order
-    save()
-  }
-
-  fn save() {
-    @moves.change(it => it = it +% 1)
-    if @packing.is_finished() {
-      shelf.mark_packed(garden)
-
-      // A finished puzzle is scrambled again the next time that it's opened.
-      @saved.set([])
-    } else {
-      @saved.set(@packing.placed())
-    }
+    @saved.set(@packing)
   }
 }
 

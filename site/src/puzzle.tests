@@ -9,6 +9,7 @@ import ./rules/album { Classic }
 import ./rules/plan_code
 import ./rules/samples { largest, mothers_way, nine_squares, pinwheel }
 import ./steps { first_cure, won_rosettes }
+import ./rules/square { Square }
 
 with test_tabs
 

@@ -10,7 +10,7 @@ pub helper hand(game: puzzle) {
     on.lift: lift(value),
     on.follow: follow(),
     on.drop: drop(),
-    on.cancel: game.let_go(),
+    on.cancel: game.hand.let_go(),
   )
 
   pub live pointer = @drag.pointer
@@ -29,22 +29,27 @@ pub helper hand(game: puzzle) {
 
   fn lift(index: Int) {
     @has_dragged = true
-    game.hold(index)
+    game.hand.hold(index)
   }
 
   fn follow() {
     match point_in_garden() {
-      some((x, y)) => game.aim_at(x, y)
-      none => game.aim_away()
+      some((x, y)) => game.hand.aim_near(x, y)
+      none => game.hand.aim_away()
     }
   }
 
   // A piece that's dropped outside the garden goes back to the tray.
   fn drop() {
-    index = game.held else return
+    index = game.hand.held else return
     follow()
-    if point_in_garden() is none { game.take_back(index) } else { game.put_down() }
-    game.let_go()
+    if point_in_garden() is none {
+      game.perform(:take_back(index))
+    } else {
+      game.perform(:put_down)
+    }
+
+    game.hand.let_go()
   }
 
   // A pointer that's just over a wall still counts, or small pieces would be hard to put by one.
@@ -64,7 +69,7 @@ const slack = 20.0
 
 // The piece that's being dragged, at the size that it will have in the garden.
 pub view Carried(game: puzzle, fingers: hand) {
-  if fingers.is_carrying and game.held is some(index) {
+  if fingers.is_carrying and game.hand.held is some(index) {
     square = game.packing.pieces[index].square
     <div
       class="carried"

@@ -2,14 +2,14 @@
 // friend.
 import browser
 import icons { Icon }
-import page
 import router
 import widgets/shortcuts { Command }
 import widgets/toasts
-import ../puzzle { puzzle }
+import ../puzzle { Act, puzzle }
 import ../rules/minutes
 import ../rules/perfect { Perfect }
 import ../shelf
+import ./aiming { aiming }
 import ./frame { Frame }
 import ./ground { Ground }
 import ./hand { Carried, hand }
@@ -17,11 +17,9 @@ import ./keys { Keys, command_for }
 import ./tray { Tray }
 import ./undoing { UndoButtons, redo_keys, undo_keys }
 
-type Way = back | forward
-
-const commands: List<Command<Way>> = [
-  Command { id: :back, label: "Undo", keys: undo_keys },
-  Command { id: :forward, label: "Redo", keys: redo_keys },
+const commands: List<Command<Act>> = [
+  Command { id: :undo, label: "Undo", keys: undo_keys },
+  Command { id: :redo, label: "Redo", keys: redo_keys },
 ]
 
 pub view PuzzleScreen(code: Text) at "/pack/{code}" in Frame {
@@ -37,27 +35,13 @@ pub view PuzzleScreen(code: Text) at "/pack/{code}" in Frame {
 view Puzzle(garden: Perfect) {
   live game = puzzle(garden)
   live fingers = hand(@game)
+  live aimer = aiming(@game)
 
   fn press(event: KeyboardEvent) {
     match command_for(event, commands) {
-      some(:back) => @game.go_back()
-      some(:forward) => @game.go_forward()
-      none => steer(event)
+      some(act) => @game.perform(act)
+      none => @aimer.steer(event)
     }
-  }
-
-  fn steer(event: KeyboardEvent) {
-    // The menu of close dots has keys of its own.
-    if @game.held is none or not @game.choices.is_empty() { return }
-    match event.key {
-      "ArrowRight" | "ArrowDown" => @game.step_aim(1)
-      "ArrowLeft" | "ArrowUp" => @game.step_aim(-1)
-      "Enter" if @game.aim is not none and not is_on_another_control() => @game.put_down()
-      "Escape" => @game.let_go()
-      else => return
-    }
-
-    event.prevent_default()
   }
 
   <div
@@ -77,7 +61,7 @@ view Puzzle(garden: Perfect) {
           <h2>{shelf.size_of(garden)}</h2>
           <small class="bare">"Bare ground: {@game.packing.bare_ground().with_commas()}"</small>
         </header>
-        <Ground game={@game} fingers={@fingers}/>
+        <Ground game={@game} fingers={@fingers} aimer={@aimer}/>
         <Progress game={@game}/>
       </section>
       <section class="board loose" aria-label="The loose plots">
@@ -87,17 +71,17 @@ view Puzzle(garden: Perfect) {
             <UndoButtons
               can_undo={@game.history.can_undo()}
               can_redo={@game.history.can_redo()}
-              on.undo={@game.go_back()}
-              on.redo={@game.go_forward()}
+              on.undo={@game.perform(:undo)}
+              on.redo={@game.perform(:redo)}
             />
             <button
               class="ghost"
               disabled={@game.packing.is_finished()}
-              on.click={@game.place_one()}
+              on.click={@game.perform(:place_one)}
             >
               <Icon name={icons.lightbulb}/>"Place one"
             </button>
-            <button class="ghost" on.click={@game.scramble()}>
+            <button class="ghost" on.click={@game.perform(:scramble)}>
               <Icon name={icons.shuffle}/>"Scramble"
             </button>
           </div>
@@ -110,11 +94,6 @@ view Puzzle(garden: Perfect) {
     </div>
     <Carried game={@game} fingers={@fingers}/>
   </div>
-}
-
-// Whether the focus is on a button or a link other than the held piece's own.
-fn is_on_another_control() -> Bool {
-  page.exists(`:is(button, a):focus:not(.piece[aria-pressed="true"])`)
 }
 
 action copy_link() {
@@ -133,11 +112,11 @@ view Progress(game: puzzle) {
   <p class="progress" role="status">
     if @left == 0 {
       <strong class="stamp">"Packed"</strong> "Every plot is back, without a gap."
-    } else if game.aim is some(nook) {
+    } else if game.hand.aim is some(nook) {
       "The {nook.side.with_commas()} would go {nook.x.with_commas()} across and {nook.y.with_commas()} down."
-    } else if game.held is none {
+    } else if game.hand.held is none {
       "{@left.with_noun("plot")} to go. Drag one in, or click it and then its place."
-    } else if game.open_nooks.is_empty() {
+    } else if game.hand.open_nooks.is_empty() {
       "There’s no room left for that one. Click a plot in the garden to take it back."
     } else {
       "Choose a gold dot, by pointing or with the arrow keys and Enter."

@@ -9,11 +9,11 @@ import ./hand { hand }
 pub view Tray(game: puzzle, fingers: hand) {
   fn pick(index: Int) {
     if game.packing.pieces[index].is_placed {
-      game.take_back(index)
-    } else if game.held == index {
-      game.let_go()
+      game.perform(:take_back(index))
+    } else if game.hand.held == index {
+      game.hand.let_go()
     } else {
-      game.hold(index)
+      game.hand.hold(index)
     }
   }
 
@@ -25,7 +25,7 @@ pub view Tray(game: puzzle, fingers: hand) {
         class="plain piece"
         class.gone={piece.is_placed}
         aria-label="{if piece.is_placed { "Take back" } else { "Pick up" }} the {side}"
-        aria-pressed={game.held == index}
+        aria-pressed={game.hand.held == index}
         style.--side={piece.square.side}
         style.--digits={side.size}
         style.--tilt="{(index * 5 + game.tray_order[0]) % 9 - 4}deg"
