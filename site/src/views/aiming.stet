@@ -7,6 +7,7 @@ import widgets/menus
 import ../puzzle { puzzle }
 import ../rules/nooks
 import ../rules/square { Square }
+import ./scale { Ruler }
 
 // Dots that are within this many pixels of each other are too close to choose by pointing.
 const finger_spread = 24.0
@@ -72,17 +73,15 @@ pub helper aiming(game: puzzle) {
   }
 
   fn point_at(event: PointerEvent) {
-    game.hand.aim_near(
-      event.x / event.width * F64(game.packing.width),
-      event.y / event.height * F64(game.packing.height),
-    )
+    ruler = Ruler(game.packing, event.width)
+    game.hand.aim_near(ruler.units(event.x), ruler.units(event.y))
   }
 
   // The aimed dot, and any that this pointer can't tell from it.
   fn close_dots(press: PointerEvent) -> List<Square> {
     aimed = game.hand.aim else return []
     spread = if press.touch or press.pen { finger_spread } else { mouse_spread }
-    nooks.close_to(game.hand.open_nooks, aimed, spread / press.width * F64(game.packing.width))
+    nooks.close_to(game.hand.open_nooks, aimed, Ruler(game.packing, press.width).units(spread))
   }
 }
 

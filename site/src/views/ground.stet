@@ -1,15 +1,12 @@
 // The walled garden that a puzzle's pieces go into.
 import ../puzzle { puzzle }
 import ../rules/layout { Box }
-import ../rules/packing { Packing }
 import ./aiming { DotMenu, aiming }
+import ./carrying { carrying }
 import ./crops { Bed }
-import ./hand { hand }
+import ./scale { drawing_scale }
 
-// How many of the picture's units there are to one of the garden's.
-pub fn drawing_scale(packing: Packing) -> F64 { 500.0 / F64(max(packing.width, packing.height)) }
-
-pub view Ground(game: puzzle, fingers: hand, aimer: aiming) {
+pub view Ground(game: puzzle, carrier: carrying, aimer: aiming) {
   live scale = drawing_scale(game.packing)
   live frame = Box {
     x: 0.0,
@@ -23,8 +20,8 @@ pub view Ground(game: puzzle, fingers: hand, aimer: aiming) {
     class.finished={game.packing.is_finished()}
     viewBox="0 0 {@frame.width} {@frame.height}"
     role="presentation"
-    on.pointermove={if not fingers.is_carrying { aimer.hover(event) }}
-    on.pointerleave={if not fingers.is_carrying { aimer.leave() }}
+    on.pointermove={if not carrier.is_carrying { aimer.hover(event) }}
+    on.pointerleave={if not carrier.is_carrying { aimer.leave() }}
     on.pointerup={aimer.lift(event)}
     on.click={aimer.click(event)}
   >
@@ -37,10 +34,10 @@ pub view Ground(game: puzzle, fingers: hand, aimer: aiming) {
         class="placed"
         class.lifted={game.hand.held == index}
         role="presentation"
-        on.pointerdown={fingers.grab(index, event)}
+        on.pointerdown={carrier.grab(index, event)}
         on.click={
           // While a held piece has somewhere to go, the click is for putting that down.
-          if not game.hand.open_nooks.is_empty() or fingers.has_dragged { return }
+          if not game.hand.open_nooks.is_empty() or carrier.has_dragged { return }
           event.stop_propagation()
           game.perform(:take_back(index))
         }

@@ -10,11 +10,11 @@ import ../rules/minutes
 import ../rules/perfect { Perfect }
 import ../shelf
 import ./aiming { aiming }
+import ./carrying { carrying }
 import ./frame { Frame }
 import ./ground { Ground }
-import ./hand { Carried, hand }
 import ./keys { Keys, command_for }
-import ./tray { Tray }
+import ./tray { Carried, Tray }
 import ./undoing { UndoButtons, redo_keys, undo_keys }
 
 const commands: List<Command<Act>> = [
@@ -34,7 +34,7 @@ pub view PuzzleScreen(code: Text) at "/pack/{code}" in Frame {
 
 view Puzzle(garden: Perfect) {
   live game = puzzle(garden)
-  live fingers = hand(@game)
+  live carrier = carrying(@game)
   live aimer = aiming(@game)
 
   fn press(event: KeyboardEvent) {
@@ -61,7 +61,7 @@ view Puzzle(garden: Perfect) {
           <h2>{shelf.size_of(garden)}</h2>
           <small class="bare">"Bare ground: {@game.packing.bare_ground().with_commas()}"</small>
         </header>
-        <Ground game={@game} fingers={@fingers} aimer={@aimer}/>
+        <Ground game={@game} carrier={@carrier} aimer={@aimer}/>
         <Progress game={@game}/>
       </section>
       <section class="board loose" aria-label="The loose plots">
@@ -86,13 +86,13 @@ view Puzzle(garden: Perfect) {
             </button>
           </div>
         </header>
-        <Tray game={@game} fingers={@fingers}/>
+        <Tray game={@game} carrier={@carrier}/>
         <button class="ghost share" on.click={copy_link()}>
           <Icon name={icons.link}/>"Copy a link to this puzzle"
         </button>
       </section>
     </div>
-    <Carried game={@game} fingers={@fingers}/>
+    <Carried game={@game} carrier={@carrier}/>
   </div>
 }
 

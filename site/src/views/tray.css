@@ -28,6 +28,16 @@
 .piece.gone { border: 2px dashed var(--edge); box-shadow: none; cursor: pointer; touch-action: auto }
 svg { display: block; width: 100%; height: 100%; overflow: visible; pointer-events: none }
 
+.carried {
+  position: fixed;
+  z-index: 10;
+  aspect-ratio: 1;
+  translate: -50% -50%;
+  opacity: 0.9;
+  box-shadow: 0 8px 20px #0006;
+  pointer-events: none;
+}
+
 @media (max-width: 46rem) {
   .tray { --shrink: 0.45; gap: 0.55rem }
 }

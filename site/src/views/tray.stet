@@ -2,11 +2,11 @@
 import ../puzzle { puzzle }
 import ../rules/layout { Box, Patch }
 import ../rules/square { Square }
+import ./carrying { carrying }
 import ./crops { Bed }
-import ./ground { drawing_scale }
-import ./hand { hand }
+import ./scale { drawing_scale }
 
-pub view Tray(game: puzzle, fingers: hand) {
+pub view Tray(game: puzzle, carrier: carrying) {
   fn pick(index: Int) {
     if game.packing.pieces[index].is_placed {
       game.perform(:take_back(index))
@@ -29,7 +29,7 @@ pub view Tray(game: puzzle, fingers: hand) {
         style.--side={piece.square.side}
         style.--digits={side.size}
         style.--tilt="{(index * 5 + game.tray_order[0]) % 9 - 4}deg"
-        on.pointerdown={if not piece.is_placed { fingers.grab(index, event) }}
+        on.pointerdown={if not piece.is_placed { carrier.grab(index, event) }}
         on.click={pick(index)}
       >
         if not piece.is_placed {
@@ -50,4 +50,19 @@ pub view Turf(square: Square, scale: F64) {
       side={square.side}
     />
   </svg>
+}
+
+// The piece that's being dragged, at the size that it will have in the garden.
+pub view Carried(game: puzzle, carrier: carrying) {
+  if carrier.is_carrying and game.hand.held is some(index) {
+    square = game.packing.pieces[index].square
+    <div
+      class="carried"
+      style.left="{carrier.pointer.x}px"
+      style.top="{carrier.pointer.y}px"
+      style.width="{max(F64(square.side) * carrier.pixels_per_unit, 28.0)}px"
+    >
+      <Turf square={square} scale={drawing_scale(game.packing)}/>
+    </div>
+  }
 }

@@ -2,10 +2,9 @@
 import page
 import extra/sortable/dragging
 import ../puzzle { puzzle }
-import ./ground { drawing_scale }
-import ./tray { Turf }
+import ./scale { Ruler }
 
-pub helper hand(game: puzzle) {
+pub helper carrying(game: puzzle) {
   live drag = dragging.drag<Int>(
     on.lift: lift(value),
     on.follow: follow(),
@@ -16,8 +15,8 @@ pub helper hand(game: puzzle) {
   pub live pointer = @drag.pointer
   pub live is_carrying = @drag.is_lifted
 
-  // The screen's pixels to one of the garden's units, as last measured.
-  pub var pixels = 1.0
+  // The ground is measured whenever a drag moves.
+  pub var pixels_per_unit = 1.0
 
   // A drag that ends on the piece where it began is followed by a click, which has to be ignored.
   pub var has_dragged = false
@@ -55,29 +54,15 @@ pub helper hand(game: puzzle) {
   // A pointer that's just over a wall still counts, or small pieces would be hard to put by one.
   fn point_in_garden() -> (F64, F64)? {
     ground = try page.rect("#ground")
-    @pixels = ground.width / F64(game.packing.width)
+    ruler = Ruler(game.packing, ground.width)
+    @pixels_per_unit = ruler.pixels_per_unit
     (x, y) = (@drag.pointer.x - ground.x, @drag.pointer.y - ground.y)
     if not (-slack <= x <= ground.width + slack and -slack <= y <= ground.height + slack) {
       return none
     }
 
-    (x / @pixels, y / @pixels)
+    (ruler.units(x), ruler.units(y))
   }
 }
 
 const slack = 20.0
-
-// The piece that's being dragged, at the size that it will have in the garden.
-pub view Carried(game: puzzle, fingers: hand) {
-  if fingers.is_carrying and game.hand.held is some(index) {
-    square = game.packing.pieces[index].square
-    <div
-      class="carried"
-      style.left="{fingers.pointer.x}px"
-      style.top="{fingers.pointer.y}px"
-      style.width="{max(F64(square.side) * fingers.pixels, 28.0)}px"
-    >
-      <Turf square={square} scale={drawing_scale(game.packing)}/>
-    </div>
-  }
-}
