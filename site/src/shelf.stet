@@ -48,7 +48,5 @@ fn put_back(garden: Perfect) {
 
 pub fn mark_packed(garden: Perfect) { @saved.change(it => it.mark_packed(garden)) }
 
-pub fn size_of(garden: Perfect) -> Text { minutes.size(garden.solved.width, garden.solved.height) }
-
 // A toast takes no markup, so only its spaces can keep a size on one line.
-fn unbroken_size(garden: Perfect) -> Text { size_of(garden).replace(" ", "\u{a0}") }
+fn unbroken_size(garden: Perfect) -> Text { minutes.garden_size(garden.solved).replace(" ", "\u{a0}") }

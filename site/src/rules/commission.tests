@@ -7,7 +7,7 @@ test "every start is refused, and has the gardeners whom its wish names" {
   expect commission.wish.named().all(owner => commission.start().plot_of(owner) is not none)
 }
 
-test "the first four are the ticket's" {
+test "the first four have one wish of each kind, with pars of 2 and 3" {
   expect Commission.all[..4].map(it => (minutes.wording(it.wish), it.par)) == [
     ("Any approved plan", 2),
     ("Walls of 104 × 105, either way round", 2),

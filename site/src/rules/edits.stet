@@ -1,4 +1,4 @@
-// The changes that a player can make to a plan. Each one redraws a few plots and leaves it to
+// The changes that a player can make to a plan. Each one reshapes a few plots and leaves it to
 // `Plan.of` to number the fences again. Drawing at twice the size leaves room for a new fence
 // between any two old ones.
 import ./plan { Owner, Plan, Plot, max_plots }
@@ -46,7 +46,7 @@ pub fn Junction.is_at_start(self) -> Bool { (@x, @y) == (@second.left, @second.t
 // The piece of fence between the junction's plots, before a flip and after it.
 pub fn Junction.swing(self) -> (Stretch, Stretch) {
   (first, second) = @recut()
-  (fence_between(doubled(@first), doubled(@second)), fence_between(first, second))
+  (shared_stretch(doubled(@first), doubled(@second)), shared_stretch(first, second))
 }
 
 // A junction's two plots make an L or a rectangle, and a flip cuts that shape the other way. This
@@ -60,7 +60,7 @@ fn Junction.recut(self) -> (Plot, Plot) {
 // Swings the fence that ends at one of the plan's junctions through a quarter turn.
 pub fn flip(plan: Plan, junction: Junction) -> Plan {
   (first, second) = junction.recut()
-  redrawn(with_plot(with_plot(plan.plots.map(doubled), first), second))
+  as_plan(with_plot(with_plot(plan.plots.map(doubled), first), second))
 }
 
 // Puts a new fence through a plot, and gives the far half to the first gardener who has no plot.
@@ -68,7 +68,7 @@ pub fn flip(plan: Plan, junction: Junction) -> Plan {
 pub fn split(plan: Plan, owner: Owner, run: Run) -> Plan? {
   plot = doubled(try plan.plot_of(owner))
   (near, far) = halves(plot, try newcomer(plan), run)
-  redrawn(with_plot(plan.plots.map(doubled), near) + [far])
+  as_plan(with_plot(plan.plots.map(doubled), near) + [far])
 }
 
 // Takes down a fence that has only this plot on one side, so that the plots on its other side
@@ -76,7 +76,7 @@ pub fn split(plan: Plan, owner: Owner, run: Run) -> Plan? {
 pub fn remove(plan: Plan, owner: Owner) -> Plan? {
   for run in Run.all {
     plots = plan.plots.map(plot => facing(plot, run))
-    if without(plots, owner) is some(rest) { return redrawn(rest.map(plot => facing(plot, run))) }
+    if without(plots, owner) is some(rest) { return as_plan(rest.map(plot => facing(plot, run))) }
   }
 
   none
@@ -147,7 +147,7 @@ fn halves(plot: Plot, far_owner: Owner, run: Run) -> (Plot, Plot) {
   (facing(near, run), facing(far, run))
 }
 
-fn fence_between(a: Plot, b: Plot) -> Stretch {
+fn shared_stretch(a: Plot, b: Plot) -> Stretch {
   Stretch {
     x1: max(a.left, b.left),
     y1: max(a.top, b.top),
@@ -183,6 +183,6 @@ fn with_plot(plots: [Plot], changed: Plot) -> List<Plot> {
   plots.map(plot => if plot.owner == changed.owner { changed } else { plot })
 }
 
-fn redrawn(plots: [Plot]) -> Plan {
+fn as_plan(plots: [Plot]) -> Plan {
   Plan.of(plots) else panic("an edit left something that isn't a plan")
 }

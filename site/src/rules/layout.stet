@@ -69,16 +69,16 @@ fn Layout.box_of(self, owner: Owner) -> Box? {
   @patches.first_where(patch => patch.owner == owner)?.box
 }
 
-// A plot that has been split off is level with its twin, and opens out from that twin's far fence.
-// Any other new plot opens out from a point.
+// A plot that has been split off is level with the half that it came from, and opens out from that
+// half's far fence. Any other new plot opens out from a point.
 fn origin(box: Box, from: Layout, to: Layout) -> Box {
-  for twin in to.patches {
-    was = from.box_of(twin.owner) else continue
-    if is_at(box, twin.box.right(), twin.box.y) and box.height == twin.box.height {
+  for half in to.patches {
+    was = from.box_of(half.owner) else continue
+    if is_at(box, half.box.right(), half.box.y) and box.height == half.box.height {
       return Box { ..was, x: was.right(), width: 0.0 }
     }
 
-    if is_at(box, twin.box.x, twin.box.bottom()) and box.width == twin.box.width {
+    if is_at(box, half.box.x, half.box.bottom()) and box.width == half.box.width {
       return Box { ..was, y: was.bottom(), height: 0.0 }
     }
   }

@@ -6,7 +6,7 @@ import ./plan { Owner, Plan }
 import ./square { Square }
 import ./survey { Survey }
 import ./verdict { Verdict }
-import ./wish { Wish, fence_between, largest_plot }
+import ./wish { Wish, fence_length, largest_plot }
 
 pub fn objections(verdict: Verdict) -> List<Text> {
   verdict.vanished.map(square => "{gardeners.name(square.owner)}’s plot has vanished.")
@@ -14,10 +14,10 @@ pub fn objections(verdict: Verdict) -> List<Text> {
 }
 
 // Explains why the garden doesn't look like the sketch, if it doesn't.
-pub fn inside_out_note(solved: Survey) -> Text? {
-  turned = solved.plan.plots.filter(plot => solved.is_inside_out(plot))
-  if turned.is_empty() { return none }
-  "Fences slid past each other, so {list_names(turned.map(plot => plot.owner))} got new neighbors."
+pub fn slid_note(solved: Survey) -> Text? {
+  slid = solved.plan.plots.filter(plot => solved.has_slid(plot))
+  if slid.is_empty() { return none }
+  "Fences slid past each other, so {list_names(slid.map(plot => plot.owner))} got new neighbors."
 }
 
 // What it would take to remove a plot that can't be removed as it is.
@@ -63,13 +63,15 @@ pub fn lack(wish: Wish, garden: Perfect) -> Text? {
       "{holder} has the largest plot, but {gardeners.name(owner)} should have it."
     }
     :apart(one, other) => {
-      length = fence_between(garden, one, other)
+      length = fence_length(garden, one, other)
       "{list_names([one, other])} share a fence of length {length.with_commas()} in the garden."
     }
   }
 }
 
 pub fn size(width: Int, height: Int) -> Text { "{width.with_commas()} × {height.with_commas()}" }
+
+pub fn garden_size(solved: Survey) -> Text { size(solved.width, solved.height) }
 
 fn tie(group: [Square]) -> Text {
   (names, side) = (list_names(group.map(square => square.owner)), group[0].side)

@@ -11,10 +11,10 @@ expect objections_to(drawn(["AB", "CB"])) == ["Ada and Cleo both have 1 × 1."]
 expect objections_to(pinwheel())
   == ["Edith’s plot has vanished.", "Ada, Bram, Cleo and Dev all have 1 × 1."]
 
-expect inside_out_note(survey(nine_squares())) is none
-expect inside_out_note(survey(pinwheel())) is none
+expect slid_note(survey(nine_squares())) is none
+expect slid_note(survey(pinwheel())) is none
 
-expect inside_out_note(survey(largest()))
+expect slid_note(survey(largest()))
   == "Fences slid past each other, so Greta and Yara got new neighbors."
 
 fn lack_in_nine(wish: Wish) -> Text? { lack(wish, nine_garden()) }

@@ -4,7 +4,8 @@ import ./samples { drawn, stirred }
 
 expect write(drawn(["AB", "CB"])) == "A0011B1022C0112"
 
-// A half-done puzzle is saved under its code, so a plan's spelling mustn't change.
+// An older version of the page saved a half-done puzzle under its plan's code, and that's still
+// looked up, so a plan's spelling mustn't change.
 test "a code is spelled as it always was" {
   classic = Classic.all[each(0, 1)]
   expect classic.garden().code() == classic.code

@@ -27,12 +27,12 @@ pub fn redraw(garden: Survey) -> Plan? {
     if result == after.plan { are_in_order(after) }
   }
 
-  if not has_slid(garden) { return none }
+  if not has_any_slid(garden) { return none }
   plan = Plan.of(traced(garden.squares)) else panic("a garden was traced, and isn't a plan")
   solved = survey(plan)
   if solved.squares != garden.squares { panic("redrawing moved a square") }
   if (solved.width, solved.height) != (garden.width, garden.height) { panic("a wall moved") }
-  if has_slid(solved) { panic("fences still slide past each other") }
+  if has_any_slid(solved) { panic("fences still slide past each other") }
   plan
 }
 
@@ -44,7 +44,7 @@ pub spec fn are_in_order(garden: Survey) -> Bool {
   }
 }
 
-fn has_slid(garden: Survey) -> Bool { garden.plan.plots.any(plot => garden.is_inside_out(plot)) }
+fn has_any_slid(garden: Survey) -> Bool { garden.plan.plots.any(plot => garden.has_slid(plot)) }
 
 fn traced(squares: [Square]) -> List<Plot> {
   starts = Starts {

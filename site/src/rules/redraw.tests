@@ -6,7 +6,7 @@ import ./samples {
 
 expect redraw(survey(nine_squares())) is none and redraw(survey(pinwheel())) is none
 
-test "a pinwheel that was pulled inside out is redrawn turning the other way" {
+test "a pinwheel whose fences slid past each other is redrawn turning the other way" {
   expect redraw(survey(drawn(["AAB", "FFB", "DEB", "DCC"]))) == drawn(["ABB", "FBB", "FEC", "DDC"])
 }
 
@@ -38,7 +38,7 @@ fn check_redraw(before: Plan) {
   after = survey(plan)
   expect after.squares == garden.squares
   expect after.uprights.is_sorted() and after.levels.is_sorted()
-  if has_slid(garden) { expect redraw(garden) == plan }
+  if has_any_slid(garden) { expect redraw(garden) == plan }
 
   ground = garden.squares.map(on_ground)
   vanished = garden.squares.filter(square => square.side == 0).map(square => (square.x, square.y))
@@ -80,6 +80,6 @@ test "so are gardens that have slid fences, crossings and vanished plots all at 
     "A0051Bb4c5Cd0eaD89baE93d4F5394G021bH2667Ia4b9J376aK84a9L2738M50d3N2244Oc4d5P768aQb5daR2aebS283aT667aU2486V0152W122bX4254",
   )
   plan = plan_code.read(code) else panic("it isn't a plan")
-  expect has_slid(survey(plan))
+  expect has_any_slid(survey(plan))
   check_redraw(turned(plan, each(0..8)))
 }

@@ -80,7 +80,7 @@ pub fn mothers_way() -> List<Square> {
 }
 
 // A hill climb for the longest wall ended here, at 1,023,536 by 466,131. It's approved, and two of
-// its plots are inside out.
+// its plots have fences that slid past each other.
 pub fn largest() -> Plan {
   code = "A3254B5374C0052D7687Eb1c9F1ccdGa1b3Ha0d1I8698J2a4bK051dL223aM99ccN4788O1b6cP50a3Qc1ddR96b9S0225T486bU689cVd0edW3477X73b6Y152bZ374a"
   plan_code.read(code) else panic("it isn't a plan")

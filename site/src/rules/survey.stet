@@ -74,7 +74,7 @@ pub fn Survey.signature(self) -> Signature {
 
 // Whether the plot's fences had to slide past each other. It's still a true square, and the
 // squares still fill the garden, but it has changed places with its neighbors.
-pub fn Survey.is_inside_out(self, plot: Plot) -> Bool { @levels[plot.bottom] < @levels[plot.top] }
+pub fn Survey.has_slid(self, plot: Plot) -> Bool { @levels[plot.bottom] < @levels[plot.top] }
 
 // A square is as wide as it's tall. So along each level fence, the heights of the plots above add
 // up to those of the plots below, and along the bottom wall they add up to the garden's width,

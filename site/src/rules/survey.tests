@@ -20,10 +20,10 @@ test "each square is put where its fences are" {
 }
 
 test "a plot whose fences pass each other is still a square" {
-  // This is a pinwheel with a second plot stacked in one arm, which pulls the middle inside out.
+  // This is a pinwheel with a second plot stacked in one arm, so the middle's fences slide past.
   plan = drawn(["AAB", "FFB", "DEB", "DCC"])
   solved = survey(plan)
-  expect plan.plots.filter(plot => solved.is_inside_out(plot)).map(plot => plot.owner) == [4]
+  expect plan.plots.filter(plot => solved.has_slid(plot)).map(plot => plot.owner) == [4]
   expect measures(plan) == (11, 13, [4, 7, 6, 5, 1, 4])
   expect solved.squares.map(square => (square.x, square.y))
     == [(0, 0), (4, 0), (5, 7), (0, 8), (4, 7), (0, 4)]

@@ -18,7 +18,7 @@ pub fn judge(squares: [Square]) -> Verdict {
   }
 
   claim every i, square in squares {
-    result.tied.has(square) == (square.side != 0 and has_twin(squares, i))
+    result.tied.has(square) == (square.side != 0 and is_tied(squares, i))
   }
 
   claim every square in result.tied { squares.has(square) }
@@ -73,7 +73,7 @@ pub fn Verdict.ties(self) -> List<List<Square>> {
 // A gardener is blamed exactly when their own plot is at fault.
 pub proof fn blames_fairly(squares: [Square], i: Int) {
   require squares.all_distinct(square => square.owner) and 0 <= i < squares.size
-  claim judge(squares).names(squares[i].owner) == (squares[i].side == 0 or has_twin(squares, i))
+  claim judge(squares).names(squares[i].owner) == (squares[i].side == 0 or is_tied(squares, i))
 }
 
 // Nobody is said to tie with nobody.
@@ -87,19 +87,19 @@ pub proof fn ties_are_shared(squares: [Square]) {
 // Whether two or more of the squares have this side.
 fn is_shared(squares: [Square], side: Int) -> Bool {
   claim every i, square in squares {
-    if square.side == side { result == has_twin(squares, i) }
+    if square.side == side { result == is_tied(squares, i) }
   }
 
   squares.find_where(square => square.side == side)
     != squares.find_last_where(square => square.side == side)
 }
 
-pub spec fn has_twin(squares: [Square], i: Int) -> Bool {
+pub spec fn is_tied(squares: [Square], i: Int) -> Bool {
   require 0 <= i < squares.size
 
   any j, other in squares { j != i and other.side == squares[i].side }
 }
 
 pub spec fn is_perfect(squares: [Square]) -> Bool {
-  every i, square in squares { square.side != 0 and not has_twin(squares, i) }
+  every i, square in squares { square.side != 0 and not is_tied(squares, i) }
 }

@@ -32,7 +32,7 @@ pub fn Wish.is_met_by(self, garden: Perfect) -> Bool {
     :walls(one, other) =>
       (solved.width, solved.height) == (one, other) or (solved.width, solved.height) == (other, one)
     :largest(owner) => largest_plot(garden).owner == owner
-    :apart(one, other) => fence_between(garden, one, other) == 0
+    :apart(one, other) => fence_length(garden, one, other) == 0
   }
 }
 
@@ -50,7 +50,7 @@ pub fn largest_plot(garden: Perfect) -> Square {
 }
 
 // The length of the fence between two plots, which is 0 if they're apart or only meet at a corner.
-pub fn fence_between(garden: Perfect, one: Owner, other: Owner) -> Int {
+pub fn fence_length(garden: Perfect, one: Owner, other: Owner) -> Int {
   claim result >= 0
   claim every a in garden.solved.squares {
     every b in garden.solved.squares {

@@ -2,6 +2,7 @@
 import icons { Icon }
 import router
 import ../rules/album { Classic, Rosette }
+import ../rules/minutes
 import ../rules/perfect { Perfect }
 import ../shelf
 import ../workbench
@@ -54,7 +55,7 @@ view Rosettes() {
 
 // Only the classics have a story, and they can't be removed.
 view Card(garden: Perfect, story: Str?) {
-  size = shelf.size_of(garden)
+  size = minutes.garden_size(garden.solved)
 
   <li class="board">
     <Portrait solved={garden.solved}/>

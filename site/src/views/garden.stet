@@ -35,7 +35,7 @@ pub view Garden(solved: Survey, named: [Owner] = [], on.choose: Owner) {
     class="garden"
     viewBox="0 0 560 500"
     role="img"
-    aria-label="The garden, which is {minutes.size(solved.width, solved.height)}"
+    aria-label="The garden, which is {minutes.garden_size(solved)}"
   >
     <rect class="walls" x={@walls.x} y={@walls.y} width={@walls.width} height={@walls.height}/>
     for patch in @shown.patches {

@@ -82,7 +82,7 @@ test "the screen shows a plan with a vanished plot, and a gardener missing from 
 
 test "the screen shows an approved garden whose fences slid past each other" {
   solved = approved(u16(each(0, 1))).solved
-  expect solved.plan.plots.any(plot => solved.is_inside_out(plot))
+  expect solved.plan.plots.any(plot => solved.has_slid(plot))
   check_screen(solved.plan)
 }
 

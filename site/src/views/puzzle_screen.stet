@@ -8,7 +8,6 @@ import widgets/toasts
 import ../puzzle { Act, puzzle }
 import ../rules/minutes
 import ../rules/perfect { Perfect }
-import ../shelf
 import ./aiming { aiming }
 import ./carrying { carrying }
 import ./frame { Frame }
@@ -58,7 +57,7 @@ view Puzzle(garden: Perfect) {
     <div class="boards">
       <section class="board lawn" aria-label="The garden">
         <header>
-          <h2>{shelf.size_of(garden)}</h2>
+          <h2>{minutes.garden_size(garden.solved)}</h2>
           <small class="bare">"Bare ground: {@game.packing.bare_ground().with_commas()}"</small>
         </header>
         <Ground game={@game} carrier={@carrier} aimer={@aimer}/>

@@ -29,7 +29,7 @@ pub view Ruling(solved: Survey, children: view()) {
       if @approved is some(garden) and album.has_another_way(shelf.gardens, garden) {
         <p>"The album has these squares already, fitted together another way."</p>
       }
-      if minutes.inside_out_note(solved) is some(note) {
+      if minutes.slid_note(solved) is some(note) {
         <div class="slid">
           <small class="note">{note}</small>
           children()
@@ -48,7 +48,7 @@ pub view Gist(solved: Survey) {
 
   <div class="gist {@outcome.name}" aria-hidden="true">
     <Stamp outcome={@outcome}/>
-    <b>{minutes.size(solved.width, solved.height)}</b>
+    <b>{minutes.garden_size(solved)}</b>
   </div>
 }
 
@@ -76,7 +76,7 @@ pub view Areas(solved: Survey) {
     <span class="sign">"="</span>
     <span class="term total">
       <b>{@squares.sum(square => square.side * square.side).with_commas()}</b>
-      <small>{minutes.size(solved.width, solved.height)}</small>
+      <small>{minutes.garden_size(solved)}</small>
     </span>
   </section>
 }

@@ -1,4 +1,5 @@
-// Undo and Redo, which look the same and have the same keys in the sketch and in a puzzle.
+// Undo and Redo, which look the same and have the same keys in the sketch, a commission and a
+// puzzle.
 import icons { Icon }
 
 pub const undo_keys = "mod+z"
