@@ -49,4 +49,6 @@ fn put_back(garden: Perfect) {
 pub fn mark_packed(garden: Perfect) { @saved.change(it => it.mark_packed(garden)) }
 
 // A toast takes no markup, so only its spaces can keep a size on one line.
-fn unbroken_size(garden: Perfect) -> Text { minutes.garden_size(garden.solved).replace(" ", "\u{a0}") }
+fn unbroken_size(garden: Perfect) -> Text {
+  minutes.garden_size(garden.solved).replace(" ", "\u{a0}")
+}

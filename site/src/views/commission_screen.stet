@@ -4,21 +4,16 @@ import ../job { Act, job }
 import ../rules/commission { Commission }
 import ../rules/minutes
 import ../rules/plan { Owner }
+import ./advice { Advice }
+import ./boards { Boards }
 import ./frame { Frame }
-import ./garden { Garden }
 import ./keys { Keys, command_for }
 import ./medal { Badge }
-import ./ruling { Areas, Gist, Ruling }
 import ./sizes { Unbroken }
-import ./sketch { Sketch }
-import ./tools { Advice }
-import ./undoing { UndoButtons, redo_keys, undo_keys }
+import ./undoing { UndoButtons, undo_commands }
 
-const commands: List<Command<Act>> = [
-  Command { id: :hint, label: "Hint", keys: "h" },
-  Command { id: :undo, label: "Undo", keys: undo_keys },
-  Command { id: :redo, label: "Redo", keys: redo_keys },
-]
+const commands: List<Command<Act>> =
+  [Command { id: Act.hint, label: "Hint", keys: "h" }] + undo_commands(Act.undo, Act.redo)
 
 pub view CommissionScreen(number: Text) at "/commissions/{number}" in Frame {
   match Commission.numbered(number) {
@@ -51,44 +46,32 @@ view Job(commission: Commission) {
         <b class="flips" role="status">{@game.attempt.flips.with_noun("flip")}</b>
       </p>
     </div>
-    <div class="boards">
-      <section class="board" aria-label="Your sketch">
-        <header>
-          <h2>"Your sketch"</h2>
-          <div class="row" style.--gap="0.1rem">
-            <UndoButtons
-              can_undo={@game.attempt.can_undo()}
-              can_redo={@game.attempt.can_redo()}
-              on.undo={@game.perform(:undo)}
-              on.redo={@game.perform(:redo)}
-            />
-            <button class="ghost" on.click={@game.perform(:restart)}>"Restart"</button>
-          </div>
-        </header>
-        <Coach game={@game}/>
-        <Sketch
-          solved={@game.solved}
-          chosen={@chosen}
-          advised={if @game.hint is some(:flip(junction)) { junction } else { none }}
-          named={commission.wish.named()}
-          on.choose={@chosen = value}
-          on.flip={@game.perform(:flip(value))}
+    <Boards
+      solved={@game.solved}
+      chosen={@chosen}
+      advised={if @game.hint is some(:flip(junction)) { junction } else { none }}
+      named={commission.wish.named()}
+      on.choose={@chosen = value}
+      on.flip={@game.perform(:flip(value))}
+    >
+      view beside_heading() {
+        <UndoButtons
+          can_undo={@game.attempt.can_undo()}
+          can_redo={@game.attempt.can_redo()}
+          on.undo={@game.perform(:undo)}
+          on.redo={@game.perform(:redo)}
         />
-        <Gist solved={@game.solved}/>
-        <Outcome game={@game}/>
-      </section>
-      <section class="board lawn" aria-label="The garden">
-        <header><h2>"The garden"</h2><small>"Solved exactly from your sketch"</small></header>
-        <Garden solved={@game.solved} named={commission.wish.named()} on.choose={@chosen = value}/>
-        <Ruling solved={@game.solved}>
-          // A result is only for a plan that was reached by flips, and a redrawn one isn't.
-          <small class="muted">
-            "A commission allows only flips, so its sketch can’t be redrawn."
-          </small>
-        </Ruling>
-      </section>
-    </div>
-    <Areas solved={@game.solved}/>
+        <button class="ghost" on.click={@game.perform(:restart)}>"Restart"</button>
+      }
+      view above_sketch() { <Coach game={@game}/> }
+      view below_sketch() { <Outcome game={@game}/> }
+      view beside_slid_note() {
+        // A result is only for a plan that was reached by flips, and a redrawn one isn't.
+        <small class="muted">
+          "A commission allows only flips, so its sketch can’t be redrawn."
+        </small>
+      }
+    </Boards>
   </div>
 }
 

@@ -3,7 +3,6 @@
 import browser
 import icons { Icon }
 import router
-import widgets/shortcuts { Command }
 import widgets/toasts
 import ../puzzle { Act, puzzle }
 import ../rules/minutes
@@ -14,12 +13,9 @@ import ./frame { Frame }
 import ./ground { Ground }
 import ./keys { Keys, command_for }
 import ./tray { Carried, Tray }
-import ./undoing { UndoButtons, redo_keys, undo_keys }
+import ./undoing { UndoButtons, undo_commands }
 
-const commands: List<Command<Act>> = [
-  Command { id: :undo, label: "Undo", keys: undo_keys },
-  Command { id: :redo, label: "Redo", keys: redo_keys },
-]
+const commands = undo_commands(Act.undo, Act.redo)
 
 pub view PuzzleScreen(code: Text) at "/pack/{code}" in Frame {
   <title>"Packing puzzle · Every Plot a Square"</title>

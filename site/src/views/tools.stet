@@ -1,11 +1,12 @@
-// The buttons round the sketch, and the keys that do the same.
+// The buttons round the Garden screen's sketch, and the keys that do the same.
 import icons { Icon }
 import widgets/shortcuts { Command }
 import ../rules/gardeners
 import ../rules/plan { Plan }
 import ../surveyor
 import ../workbench
-import ./undoing { UndoButtons, redo_keys, undo_keys }
+import ./advice { Advice }
+import ./undoing { UndoButtons, undo_commands }
 
 pub type Tool = split_down | split_across | remove | hint | undo | redo
 
@@ -14,9 +15,7 @@ pub const commands: List<Command<Tool>> = [
   Command { id: :split_across, label: "Split across", keys: "a" },
   Command { id: :remove, label: "Remove", keys: "r" },
   Command { id: :hint, label: "Hint", keys: "h" },
-  Command { id: :undo, label: "Undo", keys: undo_keys },
-  Command { id: :redo, label: "Redo", keys: redo_keys },
-]
+] + undo_commands(Tool.undo, Tool.redo)
 
 pub fn use(tool: Tool) {
   match tool {
@@ -54,24 +53,14 @@ pub view Coach() {
   </Advice>
 }
 
-// A line of advice, and the Hint button.
-pub view Advice(is_advising: Bool, children: view(), ...button) {
-  <div class="coach" class.advising={is_advising}>
-    <p role="status">children()</p>
-    <button class="small" ...><Icon name={icons.lightbulb}/>"Hint"</button>
-  </div>
-}
-
 pub view PlanTools() {
-  <div class="row" style.--gap="0.1rem">
-    <UndoButtons
-      can_undo={workbench.history.can_undo()}
-      can_redo={workbench.history.can_redo()}
-      on.undo={use(:undo)}
-      on.redo={use(:redo)}
-    />
-    <button class="ghost" on.click={workbench.perform(:start_from(Plan.undivided()))}>
-      "Start afresh"
-    </button>
-  </div>
+  <UndoButtons
+    can_undo={workbench.history.can_undo()}
+    can_redo={workbench.history.can_redo()}
+    on.undo={use(:undo)}
+    on.redo={use(:redo)}
+  />
+  <button class="ghost" on.click={workbench.perform(:start_from(Plan.undivided()))}>
+    "Start afresh"
+  </button>
 }

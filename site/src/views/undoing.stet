@@ -1,9 +1,15 @@
 // Undo and Redo, which look the same and have the same keys in the sketch, a commission and a
 // puzzle.
 import icons { Icon }
+import widgets/shortcuts { Command }
 
-pub const undo_keys = "mod+z"
-pub const redo_keys = "mod+shift+z"
+// A screen gives the ids that it knows them by.
+pub fn undo_commands<T>(take undo: T, take redo: T) -> List<Command<T>> {
+  [
+    Command { id: undo, label: "Undo", keys: "mod+z" },
+    Command { id: redo, label: "Redo", keys: "mod+shift+z" },
+  ]
+}
 
 pub view UndoButtons(can_undo: Bool, can_redo: Bool, on.undo, on.redo) {
   <button
