@@ -1,5 +1,5 @@
 import test_tabs { BrowserTab, css, open_tab, wait }
-import ./rules/album { Classic }
+import ./rules/classic { Classic }
 import ./steps { first_cure, garden_size }
 
 with test_tabs

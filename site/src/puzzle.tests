@@ -5,7 +5,7 @@ import ./puzzle_steps {
   address_of, any_move, bare_ground, carry, click_at, make_move, nine_sides, open_puzzle,
   place_by_keys, placed_pieces, press_place_one, progress, puzzle_address,
 }
-import ./rules/album { Classic }
+import ./rules/classic { Classic }
 import ./rules/plan_code
 import ./rules/samples { largest, mothers_way, nine_squares, pinwheel }
 import ./steps { first_cure, won_rosettes }

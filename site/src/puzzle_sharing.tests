@@ -5,7 +5,7 @@ import ./puzzle_steps {
   address_of, any_move, bare_ground, make_move, open_puzzle, place_by_keys, placed_pieces,
   press_place_one, puzzle_address,
 }
-import ./rules/album { Classic }
+import ./rules/classic { Classic }
 import ./rules/plan { Plan }
 import ./rules/samples { nine_garden, nine_squares, turned, two_ways }
 import ./rules/survey { survey }

@@ -4,7 +4,7 @@ import ./puzzle_steps {
   Drawn, Move, address_of, any_move, bare_ground, carry, make_move, nine_sides, open_puzzle,
   place_by_keys, placed_pieces, press_place_one, progress, puzzle_address,
 }
-import ./rules/album { Classic }
+import ./rules/classic { Classic }
 import ./rules/samples { largest }
 
 with test_tabs

@@ -5,13 +5,14 @@ import ./medals
 import ./rules/album { Album }
 import ./rules/minutes
 import ./rules/perfect { Perfect }
+import ./rules/rosette { rosettes_for }
 
 live saved = storage.slot("album", Album {})
 
 pub live contents = @saved.value
 pub live gardens = @contents.gardens()
 pub live signatures = @contents.signatures()
-pub live rosettes = @contents.rosettes(has_every_gold: medals.are_all_gold)
+pub live rosettes = rosettes_for(@contents, has_every_gold: medals.are_all_gold)
 
 pub fn file(garden: Perfect) {
   is_new = @saved.change(it => it.add(garden))

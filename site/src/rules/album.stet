@@ -1,20 +1,8 @@
-// The approved plans that a player has found, and two famous ones that every album starts with.
+// The approved plans that a player has found. It keeps only one of any twins.
 import json { Json }
-import ./arrangement { is_same_arrangement }
-import ./hints { fewest_plots }
+import ./classic { Classic, with_classics }
 import ./perfect { Perfect }
 import ./survey { Signature }
-
-pub table Classic | story: Str | code: Str {
-  brooks          | "Leonard Brooks cut this one into a jigsaw, and his mother fitted it together a different way." | "A0022B2043C4081D4173E7184F0216G1223H1336I3355J5374K5465L6486M3566"
-  duijvestijn     | "The garden itself is square. Adrianus Duijvestijn found it by computer in 1978." | "A0034B3092C90c1D91b2Eb1c3F3264G6285H82b3I83a5Ja3c7K0419L1448M4456N5465O5576P75a7Q4678R77caS1829T287aU092a"
-}
-
-pub fn Classic.garden(self) -> Perfect {
-  claim Perfect.read(@code) == result
-
-  Perfect.read(@code) else panic("a classic garden wasn't approved")
-}
 
 // Only each plan's code is saved, oldest first. `packed` has the puzzles that were finished.
 pub data Album { codes: List<Text> = [], packed: List<Signature> = [] }
@@ -40,12 +28,10 @@ pub fn Album.signatures(self) -> List<Signature> {
       or any classic in Classic.all { Perfect.read(classic.code)?.solved.signature() == signature }
   }
 
-  (@gardens() + Classic.all.map(classic => classic.garden())).map(
-    garden => garden.solved.signature()
-  )
+  with_classics(@gardens()).map(garden => garden.solved.signature())
 }
 
-// Returns false if the album has that garden already, perhaps turned or mirrored.
+// Returns false if the album has a twin of that garden already.
 pub fn Album.add(edit self, garden: Perfect) -> Bool {
   claim result == not (old @signatures()).has(garden.solved.signature())
   claim @codes == if result { old @codes + [garden.code()] } else { old @codes }
@@ -57,51 +43,13 @@ pub fn Album.add(edit self, garden: Perfect) -> Bool {
   }
 
   // No plan is ever pushed out by a new one.
-  claim (old @codes).is_prefix_of(@codes)
   claim every other: Perfect {
     if (old self).keeps(other) { @keeps(other) }
   }
 
-  if @signatures().has(garden.solved.signature()) { return false }
+  if with_classics(@gardens()).any(other => other.is_twin_of(garden)) { return false }
   @codes.push(garden.code())
   true
-}
-
-// Whether an album has the garden's walls and squares, but only in another arrangement. It's given
-// the album's own gardens, which are slow to solve again.
-pub fn has_another_way(own: [Perfect], garden: Perfect) -> Bool {
-  claim result
-    == ((any twin: Perfect { is_twin(own, garden, twin) }) and every twin: Perfect {
-      if is_twin(own, garden, twin) { not is_same_arrangement(garden.solved, twin.solved) }
-    })
-
-  // It's never said of a garden that the album shows, nor unless the album has those very sides.
-  claim if is_shown(own, garden) { not result }
-  claim if result {
-    any other: Perfect {
-      is_shown(own, other)
-        and is_permutation(
-          other.solved.squares.map(square => square.side),
-          garden.solved.squares.map(square => square.side),
-        )
-    }
-  }
-
-  signature = garden.solved.signature()
-  shown = own + Classic.all.map(classic => classic.garden())
-  prove every other: Perfect { shown.has(other) == is_shown(own, other) }
-  twins = shown.filter(other => other.solved.signature() == signature)
-  prove every other: Perfect { twins.has(other) == is_twin(own, garden, other) }
-  prove if not twins.is_empty() { is_twin(own, garden, twins[0]) }
-  not twins.is_empty() and not twins.any(twin => is_same_arrangement(garden.solved, twin.solved))
-}
-
-spec fn is_shown(own: [Perfect], garden: Perfect) -> Bool {
-  own.has(garden) or any classic in Classic.all { Perfect.read(classic.code) == garden }
-}
-
-spec fn is_twin(own: [Perfect], garden: Perfect, other: Perfect) -> Bool {
-  is_shown(own, other) and other.solved.signature() == garden.solved.signature()
 }
 
 pub fn Album.remove(edit self, garden: Perfect) {
@@ -131,15 +79,15 @@ pub fn Album.put_back(edit self, garden: Perfect) -> Bool {
   claim result == any other: Perfect { (old self).keeps(other) and is_rival(other, garden) }
   claim @packed == old @packed
 
-  has_rival = @codes.any(code => has_squares_of(code, garden) and Perfect.read(code) != garden)
-  place = @codes.find_where(code => has_squares_of(code, garden)) else @codes.size
-  later = @codes[place..].filter(code => not has_squares_of(code, garden))
+  has_rival = @codes.any(code => spells_twin(code, garden) and Perfect.read(code) != garden)
+  place = @codes.find_where(code => spells_twin(code, garden)) else @codes.size
+  later = @codes[place..].filter(code => not spells_twin(code, garden))
   @codes = @codes[..place] + [garden.code()] + later
   has_rival
 }
 
-fn has_squares_of(code: Str, garden: Perfect) -> Bool {
-  Perfect.read(code)?.solved.signature() == garden.solved.signature()
+fn spells_twin(code: Str, garden: Perfect) -> Bool {
+  Perfect.read(code) is some(other) and other.is_twin_of(garden)
 }
 
 // Whether they're different plans, of which an album keeps only one.
@@ -158,27 +106,3 @@ pub fn Album.mark_packed(edit self, garden: Perfect) {
 }
 
 pub fn Album.has_packed(self, garden: Perfect) -> Bool { @packed.has(garden.solved.signature()) }
-
-pub table Rosette | title: Str       | task: Str {
-  peace           | "Peace at last"  | "Get a plan approved"
-  thrift          | "Small holding"  | "Do it with only nine plots"
-  pair            | "The pair"       | "Find both nine-plot gardens"
-  crowd           | "Full house"     | "Please sixteen gardeners or more"
-  shelf           | "Archivist"      | "Collect ten gardens"
-  packer          | "Green fingers"  | "Finish a packing puzzle"
-  master          | "Master planner" | "Win gold in all twelve commissions"
-}
-
-pub fn Album.rosettes(self, has_every_gold: Bool = false) -> List<Rosette> {
-  gardens = @gardens()
-  smallest = gardens.count(garden => garden.plots() == fewest_plots)
-  Rosette.all.filter(rosette => match rosette {
-    :peace => gardens.size >= 1
-    :thrift => smallest >= 1
-    :pair => smallest >= 2
-    :crowd => gardens.any(garden => garden.plots() >= 16)
-    :shelf => gardens.size >= 10
-    :packer => not @packed.is_empty()
-    :master => has_every_gold
-  })
-}

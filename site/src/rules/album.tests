@@ -1,23 +1,6 @@
 import ./plan { Plan }
 import ./plan_code
-import ./samples { followed, largest, nine_garden, nine_squares, perfect, pinwheel, stirred }
-
-// Adds a garden that the album doesn't have yet.
-fn collect(edit album: Album, plots: Int) {
-  start = stirred(album.codes.size, plots)
-  found = followed(start, album.signatures()) else panic("no garden was found")
-  expect album.add(perfect(found.plan))
-}
-
-test "the classics solve to their published sizes" {
-  expect Classic.brooks.garden().solved.height == 75
-  expect Classic.brooks.garden().solved.signature()
-    == Signature { longer_wall: 112, sides: [3, 5, 9, 11, 14, 19, 20, 24, 31, 33, 36, 39, 42] }
-  square = Classic.duijvestijn.garden().solved
-  expect (square.width, square.height) == (112, 112)
-  expect square.signature().sides
-    == [2, 4, 6, 7, 8, 9, 11, 15, 16, 17, 18, 19, 24, 25, 27, 29, 33, 35, 37, 42, 50]
-}
+import ./samples { collect, nine_garden, nine_squares, perfect, pinwheel }
 
 test "a garden goes in once, whichever way up it is" {
   var album = Album {}
@@ -96,24 +79,3 @@ test "the album agrees with a plain list" (changes: Changes) {
     expect album.has_packed(picked(pick)) == packed.has(upright(pick))
   }
 }
-
-test "each rosette is won when its task is done, and no sooner" {
-  var album = Album {}
-  expect album.rosettes().is_empty()
-  collect(edit album, 15)
-  expect album.rosettes() == [:peace]
-  collect(edit album, 9)
-  expect album.rosettes() == [:peace, :thrift]
-  collect(edit album, 9)
-  expect album.rosettes() == [:peace, :thrift, :pair]
-  collect(edit album, 16)
-  for _ in 0..5 { collect(edit album, 11) }
-  expect album.rosettes() == [:peace, :thrift, :pair, :crowd]
-  collect(edit album, 12)
-  expect album.rosettes() == [:peace, :thrift, :pair, :crowd, :shelf]
-  album.mark_packed(Classic.brooks.garden())
-  expect album.rosettes() == [:peace, :thrift, :pair, :crowd, :shelf, :packer]
-  expect album.rosettes(has_every_gold: true) == Rosette.all
-}
-
-expect Album { codes: [plan_code.write(largest())] }.rosettes() == [:peace, :crowd]

@@ -1,4 +1,4 @@
-import ./album { Classic }
+import ./classic { Classic }
 import ./perfect { Perfect }
 import ./samples { approved, empty_packing }
 

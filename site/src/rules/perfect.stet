@@ -45,3 +45,12 @@ pub fn Perfect.code(self) -> Text {
 }
 
 pub fn Perfect.plots(self) -> Int { @solved.squares.size }
+
+// Twins have the same walls and squares, however those are turned or arranged.
+pub fn Perfect.is_twin_of(self, other: Perfect) -> Bool {
+  claim result == (@solved.signature() == other.solved.signature())
+
+  // Most gardens differ in their walls, and then their sides needn't be sorted.
+  max(@solved.width, @solved.height) == max(other.solved.width, other.solved.height)
+    and @solved.signature() == other.solved.signature()
+}

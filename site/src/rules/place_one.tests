@@ -1,4 +1,4 @@
-import ./album { Classic }
+import ./classic { Classic }
 import ./nooks { nooks }
 import ./perfect { Perfect }
 import ./samples { approved, empty_packing, mothers_way, nine_squares }

@@ -1,4 +1,4 @@
-import ./album { Classic }
+import ./classic { Classic }
 import ./plan { max_plots }
 import ./samples { drawn, stirred }
 

@@ -1,5 +1,6 @@
 // The plans, gardens and puzzles that tests share.
 import random
+import ./album { Album }
 import ./edits { Run }
 import ./hints { Search }
 import ./packing { Packing }
@@ -169,4 +170,11 @@ fn arrangement_of(plan: Plan) -> List<(Int, Int)> {
   }
 
   pairs
+}
+
+// Adds a garden that the album doesn't have yet.
+pub fn collect(edit album: Album, plots: Int) {
+  start = stirred(album.codes.size, plots)
+  found = followed(start, album.signatures()) else panic("no garden was found")
+  expect album.add(perfect(found.plan))
 }

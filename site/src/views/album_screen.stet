@@ -1,9 +1,10 @@
 // The screen that shows the approved plans.
 import icons { Icon }
 import router
-import ../rules/album { Classic, Rosette }
+import ../rules/classic { Classic }
 import ../rules/minutes
 import ../rules/perfect { Perfect }
+import ../rules/rosette { Rosette }
 import ../shelf
 import ../workbench
 import ./frame { Frame }

@@ -1,6 +1,6 @@
 import test_tabs { BrowserTab, css, open_tab, role, wait }
 import ../puzzle_steps { bare_ground, open_puzzle, place_by_keys, puzzle_address }
-import ../rules/album { Classic }
+import ../rules/classic { Classic }
 import ../steps { sides }
 
 with test_tabs

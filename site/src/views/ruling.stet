@@ -1,5 +1,5 @@
 // What the committee makes of the plan, and the sum that shows no ground was lost.
-import ../rules/album
+import ../rules/another_way { has_another_way }
 import ../rules/gardeners
 import ../rules/minutes
 import ../rules/perfect { Perfect }
@@ -26,7 +26,7 @@ pub view Ruling(solved: Survey, children: view()) {
           </ul>
         }
       }
-      if @approved is some(garden) and album.has_another_way(shelf.gardens, garden) {
+      if @approved is some(garden) and has_another_way(shelf.gardens, garden) {
         <p>"The album has these squares already, fitted together another way."</p>
       }
       if minutes.slid_note(solved) is some(note) {

@@ -1,15 +1,16 @@
 import json
 import test_tabs { BrowserTab, css, open_tab }
-import ../rules/album { Album, Classic }
+import ../rules/album { Album }
+import ../rules/classic { Classic }
 import ../rules/plan_code
 import ../rules/samples { nine_squares, turned, two_ways }
 import ../steps { first_cure, first_cure_notice, garden_size, open_sketch, stamp }
 
 with test_tabs
 
-const another_way = "The album has these squares already, fitted together another way."
+const remark = "The album has these squares already, fitted together another way."
 
-fn says_another_way(tab: BrowserTab) -> Bool { tab.has_text(css(".ruling"), another_way) }
+fn says_another_way(tab: BrowserTab) -> Bool { tab.has_text(css(".ruling"), remark) }
 
 test "the verdict says why Brooks's mother's way isn't kept" {
   tab = open_sketch("B1023C2051A5072E2145D4154G5264F6277H0017J1325I4466L1537K3546M3667")
