@@ -1,4 +1,4 @@
-import test_tabs { BrowserTab, css, open_tab }
+import test_tabs { css, open_tab }
 import ./rules/commission { Commission }
 import ./steps {
   album_count, choose, flip, flip_count, garden_size, outcome, results, stamp, two_flips,

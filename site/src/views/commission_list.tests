@@ -1,5 +1,5 @@
 import test_tabs { css, open_tab, role }
-import ../steps { flip, flip_count, garden_size, outcome, stamp, two_flips }
+import ../steps { flip_count, stamp }
 
 with test_tabs
 
