@@ -1,6 +1,7 @@
 import test_tabs { BrowserTab, css, open_tab, wait }
+import ./puzzle_steps { bare_ground, press_place_one, progress }
 import ./rules/classic { Classic }
-import ./steps { first_cure, garden_size }
+import ./steps { album_count, first_cure, garden_size, stamp }
 
 with test_tabs
 
@@ -18,6 +19,29 @@ test "the plots' areas are added up, and come to the garden's" {
     == ["52²", "49²", "42²", "30²", "29²", "16²", "15²", "15²", "13²", "3²", "9,494"]
   expect tab.texts(css(".term small"))
     == ["Hugo", "Jun", "Ada", "Cleo", "Bram", "Greta", "Dev", "Edith", "Femi", "Ines", "101 × 94"]
+}
+
+test "the README's first game runs as it's shown" {
+  tab = open_tab("/")
+  tab.set_frame_rate(4)
+  expect garden_size(tab) == "101 × 94" and tab.is_visible("Dev and Edith both have 15 × 15.")
+  tab.click(first_cure)
+  expect (stamp(tab), garden_size(tab), album_count(tab)) == ("Approved", "65 × 47", "1")
+  expect tab.texts(css(".term b")).join(" ") == "25² 24² 23² 22² 19² 17² 11² 6² 5² 3² 3,055"
+  tab.click("Scramble it")
+  expect tab.count(css(".piece")) == 10 and bare_ground(tab) == "3,055"
+  tab.click("Pick up the 25")
+
+  // The top right dot is here, in a picture that's 500 wide.
+  tab.point_at(css("#ground"), 404.0, 96.0)
+  expect progress(tab) == "The 25 would go 40 across and 0 down."
+  tab.pointer_down()
+  tab.pointer_up()
+  expect bare_ground(tab) == "2,430"
+  press_place_one(tab, 9)
+  expect stamp(tab) == "Packed"
+  tab.click("Album")
+  expect tab.texts(css(".own :is(h3, .badge)")) == ["65 × 47", "Packed"]
 }
 
 test "an unknown address leads back to the garden" {
