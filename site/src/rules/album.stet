@@ -83,6 +83,9 @@ pub fn Album.put_back(edit self, garden: Perfect) -> Bool {
   place = @codes.find_where(code => spells_twin(code, garden)) else @codes.size
   later = @codes[place..].filter(code => not spells_twin(code, garden))
   @codes = @codes[..place] + [garden.code()] + later
+
+  // No code is new but the garden's own.
+  prove every code in @codes { code == garden.code() or (old @codes).has(code) }
   has_rival
 }
 
